@@ -1,0 +1,71 @@
+// A slow and obvious version of the spec's rules, and random input for it. It uses the program's
+// types for positions and points, and none of its functions.
+import random
+import ./plane { Coordinate, Point, Position }
+
+pub fn at(x: Coordinate, y: Coordinate) -> Position { Position { x, y } }
+
+// Counts the edges that pass strictly to the right of the point. An edge has its lower end and not
+// its upper one, which is the same as moving the point a hair right and a far smaller hair up.
+pub fn covers(corners: [Position], point: Point) -> Bool {
+  var is_inside = false
+  for index, from in corners {
+    to = corners[(index + 1) % corners.size]
+    (low, high) = if from.y < to.y { (from, to) } else { (to, from) }
+    right = point.x - i128(low.x) * point.weight
+    up = point.y - i128(low.y) * point.weight
+    is_level = 0 <= up and point.y < i128(high.y) * point.weight
+    if is_level and right * (high.y - low.y) < up * (high.x - low.x) { is_inside = not is_inside }
+  }
+
+  is_inside
+}
+
+// Every half unit of the square from -reach to reach.
+pub fn grid(reach: Int) -> List<Point> {
+  var points = List<Point>()
+  for x in -2 * reach..=2 * reach {
+    for y in -2 * reach..=2 * reach { points.push(Point { x, y, weight: 2 }) }
+  }
+
+  points
+}
+
+pub fn random_position(edit rng: random.Rng, reach: Int, center: Position = at(0, 0)) -> Position {
+  at(center.x + rng.below(2 * reach + 1) - reach, center.y + rng.below(2 * reach + 1) - reach)
+}
+
+// The corners of a convex shape, going either way around.
+pub fn random_corners(
+  edit rng: random.Rng,
+  reach: Int,
+  center: Position = at(0, 0),
+) -> List<Position> {
+  loop {
+    var positions = List<Position>()
+    for _ in 0..3 + rng.below(5) { positions.push(random_position(edit rng, reach, center)) }
+    positions.sort_by(position => (position.x, position.y))
+    corners = half_hull(positions) + half_hull(positions.reversed())
+    if corners.size >= 3 {
+      return if rng.below(2) == 0 { corners } else { corners.reversed() }
+    }
+  }
+}
+
+fn half_hull(sorted: [Position]) -> List<Position> {
+  var hull = List<Position>()
+  for next in sorted {
+    while hull.size >= 2 and not turns_left(hull[hull.size - 2], hull[hull.size - 1], next) {
+      _ = hull.pop()
+    }
+
+    hull.push(next)
+  }
+
+  _ = hull.pop()
+  hull
+}
+
+fn turns_left(a: Position, b: Position, c: Position) -> Bool {
+  (b.x - a.x) * (c.y - a.y) > (b.y - a.y) * (c.x - a.x)
+}

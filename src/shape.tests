@@ -1,0 +1,52 @@
+import random
+import ./model { at }
+
+fn Shape.has(self, point: Point) -> Bool { @region.edges.all(edge => edge.half.contains(point)) }
+
+test "a shape covers the points that the model says" (seed: u64) {
+  var rng = random.new(seed)
+  corners = model.random_corners(edit rng, 3)
+  shape = polygon(corners)
+  for point in model.grid(4) { expect shape.has(point) == model.covers(corners, point) }
+}
+
+test "a box has its left and bottom edges, and not its right and top ones" {
+  shape = each(box(at(0, 0), at(2, 2)), box(at(2, 0), at(0, 2)))
+  for x in -1..=3 {
+    for y in -1..=3 {
+      expect shape.has(at(x, y).point()) == (0 <= x < 2 and 0 <= y < 2)
+    }
+  }
+}
+
+test "triangles that fan out from a point cover each point once" {
+  rim = [at(4, 0), at(3, 3), at(0, 4), at(-4, 2), at(-4, 0), at(-3, -3), at(0, -4), at(4, -2)]
+  fan = List.filled_by(8, i => polygon([at(0, 0), rim[i], rim[(i + 1) % 8]]))
+  for point in model.grid(2) { expect fan.count(triangle => triangle.has(point)) == 1 }
+}
+
+test "corners may repeat, or lie along an edge" {
+  square = polygon([at(1, 0), at(2, 0), at(2, 2), at(2, 2), at(0, 2), at(0, 0), at(1, 0)])
+  expect square == box(at(0, 0), at(2, 2))
+}
+
+test "a flat shape is refused" {
+  expect polygon([]) fails :no_area
+  expect polygon([at(1, 1), at(1, 1), at(1, 1)]) fails :no_area
+  expect polygon([at(0, 0), at(1, 1), at(5, 5)]) fails :no_area
+  expect box(at(0, 0), at(0, 9)) fails :no_area
+}
+
+test "a shape that isn't convex is refused" {
+  dented = [at(0, 0), at(4, 0), at(1, 1), at(0, 4)]
+  bow_tie = [at(0, 0), at(4, 4), at(4, 0), at(0, 4)]
+  star = [at(0, 5), at(3, -4), at(-5, 2), at(5, 2), at(-3, -4)]
+  spike = [at(0, 0), at(9, 0), at(4, 0), at(0, 4)]
+  twice = [at(0, 0), at(4, 0), at(0, 4), at(0, 0), at(4, 0), at(0, 4)]
+  expect polygon(dented) fails :not_convex
+  expect polygon(bow_tie) fails :not_convex
+  expect polygon(star) fails :not_convex
+  expect polygon(star.reversed()) fails :not_convex
+  expect polygon(spike) fails :not_convex
+  expect polygon(twice) fails :not_convex
+}
