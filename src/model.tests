@@ -2,6 +2,13 @@
 // types for positions and points, and none of its functions.
 import random
 import ./plane { Coordinate, Point, Position }
+import ./tree { Ground }
+
+pub data Stamp { corners: List<Position>, ground: Ground }
+
+pub fn ground_at(stamps: [Stamp], point: Point) -> Ground {
+  stamps.last_where(stamp => covers(stamp.corners, point))?.ground else :empty
+}
 
 pub fn at(x: Coordinate, y: Coordinate) -> Position { Position { x, y } }
 
@@ -33,6 +40,18 @@ pub fn grid(reach: Int) -> List<Point> {
 
 pub fn random_position(edit rng: random.Rng, reach: Int, center: Position = at(0, 0)) -> Position {
   at(center.x + rng.below(2 * reach + 1) - reach, center.y + rng.below(2 * reach + 1) - reach)
+}
+
+// Stamps of up to `size` either way, which all lie within `reach` of the origin.
+pub fn random_stamps(edit rng: random.Rng, count: Int, reach: Int, size: Int) -> List<Stamp> {
+  var stamps = List<Stamp>()
+  for _ in 0..count {
+    center = random_position(edit rng, reach - size)
+    corners = random_corners(edit rng, size, center)
+    stamps.push(Stamp { corners, ground: if rng.below(5) < 3 { :solid } else { :empty } })
+  }
+
+  stamps
 }
 
 // The corners of a convex shape, going either way around.

@@ -39,6 +39,20 @@ pub fn left_of(from: Position, to: Position) -> HalfPlane {
   HalfPlane { a, b, c: -(a * from.x + b * from.y) }
 }
 
+// The right of an upright line through the point, or up to a billionth of a unit to its left.
+pub fn right_of(point: Point) -> HalfPlane {
+  (scale, x) = round_down(point.x, point.weight)
+  HalfPlane { a: scale, b: 0, c: -x }
+}
+
+// Returns the denominator and the numerator of a nearby fraction, in lowest terms.
+fn round_down(scaled: Scaled, weight: Weight) -> (Step, Offset) {
+  denominator = 1 << 30
+  numerator = Int((scaled * denominator).floor_div(weight))
+  divisor = numerator.gcd(denominator)
+  (denominator / divisor, numerator / divisor)
+}
+
 pub fn HalfPlane.opposite(self) -> HalfPlane {
   // Each point is on exactly one side of a line, so there are no cracks and no overlaps.
   claim every point: Point { result.contains(point) != @contains(point) }

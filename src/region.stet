@@ -33,10 +33,17 @@ pub fn world() -> Region {
 }
 
 // The edge that ends where the one at `index` starts.
-pub fn Region.before(self, index: Size) -> HalfPlane {
+fn Region.before(self, index: Size) -> HalfPlane {
   require index < @edges.size
 
   @edges[if index == 0 { @edges.size - 1 } else { index - 1 }].half
+}
+
+// Where the edge at `index` starts.
+pub fn Region.corner(self, index: Size) -> Point {
+  require index < @edges.size
+
+  plane.corner(@before(index), @edges[index].half)
 }
 
 // The edge that starts at the first corner to leave `half`.

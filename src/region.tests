@@ -12,7 +12,7 @@ fn expect_tidy(region: Region) {
   for index, edge in region.edges {
     next = region.edges[(index + 1) % region.edges.size].half
     expect plane.turn(edge.half, next) > 0
-    expect next.value_at(plane.corner(region.before(index), edge.half)) > 0
+    expect next.value_at(region.corner(index)) > 0
   }
 }
 

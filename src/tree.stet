@@ -1,0 +1,86 @@
+// The tree of dividing lines. Nothing here reads or writes a file.
+import ./plane { HalfPlane, Point }
+
+pub type Ground = empty | solid
+
+pub type Tree = leaf(Ground) | split(Split)
+
+// `front` describes the points that `line` contains, and `back` the rest.
+pub type Split {
+  pub readonly line: HalfPlane,
+  pub readonly front: Tree,
+  pub readonly back: Tree,
+  pub readonly height: Int,
+  pub readonly size: Int,
+}
+  claim @height == 1 + max(@front.height(), @back.height())
+  claim @size == 1 + @front.size() + @back.size()
+
+  // No line has the same leaf on both sides, so a branch that's all one ground is a single leaf.
+  claim not are_same_leaf(@front, @back)
+
+// The most lines that a point is tested against.
+pub fn Tree.height(self) -> Int {
+  match self {
+    :leaf(_) => 0
+    :split(split) => split.height
+  }
+}
+
+// The number of lines.
+pub fn Tree.size(self) -> Int {
+  match self {
+    :leaf(_) => 0
+    :split(split) => split.size
+  }
+}
+
+// What a tree means. Every claim about the ground is stated in terms of this.
+pub spec fn Tree.at(self, point: Point) -> Ground {
+  match self {
+    :leaf(leaf) => leaf
+    :split(split) => if split.line.contains(point) {
+      split.front.at(point)
+    } else {
+      split.back.at(point)
+    }
+  }
+}
+
+pub fn Tree.locate(self, point: Point) -> Ground {
+  claim result == @at(point)
+
+  match self {
+    :leaf(leaf) => leaf
+    :split(split) => if split.line.contains(point) {
+      split.front.locate(point)
+    } else {
+      split.back.locate(point)
+    }
+  }
+}
+
+fn are_same_leaf(first: Tree, second: Tree) -> Bool {
+  first is :leaf(a) and second is :leaf(b) and a == b
+}
+
+// Puts a line between two branches, unless they collapse into one leaf.
+pub fn join(line: HalfPlane, take front: Tree, take back: Tree) -> Tree {
+  claim every point: Point {
+    result.at(point)
+      == if line.contains(point) { (old front).at(point) } else { (old back).at(point) }
+  }
+
+  if are_same_leaf(front, back) { return front }
+  height = 1 + max(front.height(), back.height())
+  size = 1 + front.size() + back.size()
+  :split(Split { line, front, back, height, size })
+}
+
+// Returns the front and the back without copying them.
+pub fn Split.into_sides(take self) -> (Tree, Tree) {
+  claim result == ((old self).front, (old self).back)
+
+  Split { front, back, .. } = take self
+  (front, back)
+}
