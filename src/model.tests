@@ -12,6 +12,10 @@ pub fn ground_at(stamps: [Stamp], point: Point) -> Ground {
 
 pub fn at(x: Coordinate, y: Coordinate) -> Position { Position { x, y } }
 
+pub fn box(left: Int, bottom: Int, right: Int, top: Int, ground: Ground = :solid) -> Stamp {
+  Stamp { corners: [at(left, bottom), at(right, bottom), at(right, top), at(left, top)], ground }
+}
+
 // Counts the edges that pass strictly to the right of the point. An edge has its lower end and not
 // its upper one, which is the same as moving the point a hair right and a far smaller hair up.
 pub fn covers(corners: [Position], point: Point) -> Bool {
@@ -26,6 +30,45 @@ pub fn covers(corners: [Position], point: Point) -> Bool {
   }
 
   is_inside
+}
+
+// Where the solid points of a ray begin. The ground can only change where the ray crosses the line
+// of an edge, so this tries each such point, and a point between it and the next. The coordinates
+// have to be small enough for those points to fit their type.
+pub fn first_hit(stamps: [Stamp], origin: Position, target: Position) -> Point? {
+  (dx, dy) = (target.x - origin.x, target.y - origin.y)
+  var times: List<(Int, Int)> = [(0, 1)]
+  for stamp in stamps {
+    for index, from in stamp.corners {
+      to = stamp.corners[(index + 1) % stamp.corners.size]
+      top = (from.x - origin.x) * (to.y - from.y) - (from.y - origin.y) * (to.x - from.x)
+      bottom = dx * (to.y - from.y) - dy * (to.x - from.x)
+      if top.sign() * bottom.sign() > 0 { times.push((top.abs(), bottom.abs())) }
+    }
+  }
+
+  times.sort_with((a, b) => i128(a.0) * b.1 < i128(b.0) * a.1)
+  for index, (top, bottom) in times {
+    (next_top, next_bottom) = times.get(index + 1) else (top, bottom)
+    here = along(origin, dx, dy, top, bottom)
+    between = along(origin, dx, dy, top + next_top, bottom + next_bottom)
+    if ground_at(stamps, here) == :solid or ground_at(stamps, between) == :solid { return here }
+  }
+
+  none
+}
+
+fn along(origin: Position, dx: Int, dy: Int, top: Int, bottom: Int) -> Point {
+  Point {
+    x: i128(origin.x) * bottom + i128(dx) * top,
+    y: i128(origin.y) * bottom + i128(dy) * top,
+    weight: bottom,
+  }
+}
+
+pub fn are_same(first: Point?, second: Point?) -> Bool {
+  (some(a), some(b)) = (first, second) else return first is none and second is none
+  a.x * b.weight == b.x * a.weight and a.y * b.weight == b.y * a.weight
 }
 
 // Every half unit of the square from -reach to reach.

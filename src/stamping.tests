@@ -1,14 +1,6 @@
 import random
 import ./model { Stamp, at }
-
-fn stamped(stamps: [Stamp]) -> Tree {
-  var tree = Tree.leaf(:empty)
-  for each_stamp in stamps {
-    tree = stamp(tree, shape.polygon(each_stamp.corners), each_stamp.ground)
-  }
-
-  tree
-}
+import ./samples { stamped }
 
 test "each point is what the last stamp over it made it" (seed: u64) {
   var rng = random.new(seed)
