@@ -45,6 +45,23 @@ pub fn right_of(point: Point) -> HalfPlane {
   HalfPlane { a: scale, b: 0, c: -x }
 }
 
+// The top of a level line through the point, or up to a billionth of a unit below it.
+pub fn above(point: Point) -> HalfPlane {
+  (scale, y) = round_down(point.y, point.weight)
+  HalfPlane { a: 0, b: scale, c: -y }
+}
+
+// The middle one of some lines that are all upright, or all level.
+pub fn median(take lines: List<HalfPlane>) -> HalfPlane {
+  require lines.size > 0
+
+  lines.sort_with((first, second) => {
+    i128(first.c) * (second.a + second.b) < i128(second.c) * (first.a + first.b)
+  })
+
+  lines[lines.size / 2]
+}
+
 // Returns the denominator and the numerator of a nearby fraction, in lowest terms.
 fn round_down(scaled: Scaled, weight: Weight) -> (Step, Offset) {
   denominator = 1 << 30

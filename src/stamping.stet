@@ -69,7 +69,5 @@ fn next_line(piece: Region) -> HalfPlane {
   }
 
   if own.size <= max_chain { return piece.edges[own[0]].half }
-  var lines = own.map(index => plane.right_of(piece.corner(index)))
-  lines.sort_by(line => F64(line.c) / F64(line.a))
-  lines[lines.size / 2]
+  plane.median(own.map(index => plane.right_of(piece.corner(index))))
 }
