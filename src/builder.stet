@@ -32,7 +32,7 @@ pub fn build(take segments: List<Segment>) -> Tree {
   // Only a segment's own line can leave a side bare, and that line has solid ground in front.
   front_tree = if front.is_empty() { Tree.leaf(:solid) } else { build(front) }
   back_tree = if back.is_empty() { Tree.leaf(:empty) } else { build(back) }
-  join(line, front_tree, back_tree)
+  tree.settled(join(line, front_tree, back_tree))
 }
 
 // Either the line of a segment, or one that has a whole segment on each side. So both sides always

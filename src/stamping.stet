@@ -28,37 +28,29 @@ fn stamp_piece(take branch: Tree, piece: Region, ground: Ground) -> Tree {
   if piece.edges.all(edge => edge.is_wall) { return :leaf(ground) }
   match take branch {
     :leaf(leaf) if leaf == ground => :leaf(leaf)
-    :leaf(leaf) => stamp_sides(next_line(piece), :leaf(leaf), :leaf(leaf), piece, ground)
+    :leaf(leaf) => {
+      line = next_line(piece)
+      front = stamp_side(:leaf(leaf), line, piece, ground)
+      join(line, front, stamp_side(:leaf(leaf), line.opposite(), piece, ground))
+    }
     :split(split) => {
-      line = split.line
+      (line, settled_height) = (split.line, split.settled_height)
       (front, back) = split.into_sides()
-      stamp_sides(line, front, back, piece, ground)
+      new_front = stamp_side(front, line, piece, ground)
+      join(line, new_front, stamp_side(back, line.opposite(), piece, ground), settled_height)
     }
   }
 }
 
-fn stamp_sides(
-  line: HalfPlane,
-  take front: Tree,
-  take back: Tree,
-  piece: Region,
-  ground: Ground,
-) -> Tree {
+// Stamps the branch that lies on one side of a line.
+fn stamp_side(take branch: Tree, side: HalfPlane, piece: Region, ground: Ground) -> Tree {
   claim every point: Point {
-    if piece.walls_contain(point) {
-      before = if line.contains(point) { (old front).at(point) } else { (old back).at(point) }
-      result.at(point) == if piece.contains(point) { ground } else { before }
+    if piece.walls_contain(point) and side.contains(point) {
+      result.at(point) == if piece.contains(point) { ground } else { (old branch).at(point) }
     }
   }
 
-  new_front = if piece.clip(line) is some(part) { stamp_piece(front, part, ground) } else { front }
-  new_back = if piece.clip(line.opposite()) is some(part) {
-    stamp_piece(back, part, ground)
-  } else {
-    back
-  }
-
-  join(line, new_front, new_back)
+  if piece.clip(side) is some(part) { stamp_piece(branch, part, ground) } else { branch }
 }
 
 // The line that should next divide a leaf which the piece partly covers.

@@ -8,10 +8,12 @@ pub type Tree = leaf(Ground) | split(Split)
 // `front` describes the points that `line` contains, and `back` the rest.
 pub type Split {
   pub readonly line: HalfPlane,
+  pub readonly settled_height: u32,  // its height after the last try at rebuilding it, or 0
   pub readonly front: Tree,
   pub readonly back: Tree,
   pub readonly height: Int,
   pub readonly size: Int,
+  has_lopsided: Bool,
 }
   claim @height == 1 + max(@front.height(), @back.height())
   claim @size == 1 + @front.size() + @back.size()
@@ -34,6 +36,19 @@ pub fn Tree.size(self) -> Int {
     :split(split) => split.size
   }
 }
+
+// Whether the branch is far deeper than its size calls for. One that was as shallow as the builder
+// could make it has to grow by a quarter before it's tried again.
+fn is_too_deep(height: Int, size: Int, settled_height: u32) -> Bool {
+  height > 2 * size.bit_width() + 6 and 4 * height > 5 * Int(settled_height)
+}
+
+pub fn Tree.is_lopsided(self) -> Bool {
+  self is :split(split) and is_too_deep(split.height, split.size, split.settled_height)
+}
+
+// Whether this branch or one inside it is lopsided.
+pub fn Tree.has_lopsided(self) -> Bool { self is :split(split) and split.has_lopsided }
 
 // What a tree means. Every claim about the ground is stated in terms of this.
 pub spec fn Tree.at(self, point: Point) -> Ground {
@@ -65,7 +80,7 @@ fn are_same_leaf(first: Tree, second: Tree) -> Bool {
 }
 
 // Puts a line between two branches, unless they collapse into one leaf.
-pub fn join(line: HalfPlane, take front: Tree, take back: Tree) -> Tree {
+pub fn join(line: HalfPlane, take front: Tree, take back: Tree, settled_height: u32 = 0) -> Tree {
   claim every point: Point {
     result.at(point)
       == if line.contains(point) { (old front).at(point) } else { (old back).at(point) }
@@ -74,7 +89,23 @@ pub fn join(line: HalfPlane, take front: Tree, take back: Tree) -> Tree {
   if are_same_leaf(front, back) { return front }
   height = 1 + max(front.height(), back.height())
   size = 1 + front.size() + back.size()
-  :split(Split { line, front, back, height, size })
+  has_lopsided =
+    is_too_deep(height, size, settled_height) or front.has_lopsided() or back.has_lopsided()
+  :split(Split { line, settled_height, front, back, height, size, has_lopsided })
+}
+
+// Notes that the branch is as shallow as the builder can make it.
+pub fn settled(take branch: Tree) -> Tree {
+  claim result.height() == (old branch).height()
+  claim every point: Point { result.at(point) == (old branch).at(point) }
+
+  match take branch {
+    :leaf(leaf) => :leaf(leaf)
+    :split(split) => {
+      Split { line, front, back, height, .. } = take split
+      join(line, front, back, u32(height))
+    }
+  }
 }
 
 // Returns the front and the back without copying them.

@@ -1,0 +1,63 @@
+import random
+import ./model { Stamp, at, box }
+import ./samples { stamped }
+import ./shape
+import ./stamping
+
+fn row_of_blocks(count: Size) -> List<Stamp> {
+  List.filled_by(count, i => box(3 * i, 0, 3 * i + 2, 1 + i % 3))
+}
+
+fn built(branch: Tree) -> Tree { builder.build(outline.of(branch, region.world())) }
+
+test "a level that's built from left to right stays shallow, and keeps its ground" {
+  stamps = row_of_blocks(300)
+  var root = Tree.leaf(:empty), tally = Tally {}
+  for stamp in stamps {
+    root = stamping.stamp(root, shape.polygon(stamp.corners), stamp.ground)
+    root = rebalance(root, region.world(), edit tally)
+    expect root.height() <= 2 * root.size().bit_width() + 6 and not root.has_lopsided()
+  }
+
+  expect tally.kept > 0 and tally.discarded == 0
+  for x in -1..=900 {
+    point = at(x, x % 4).point()
+    expect root.locate(point) == model.ground_at(stamps, point)
+  }
+}
+
+test "only the lopsided branch is rebuilt" {
+  line = plane.left_of(at(-1, 0), at(-1, 1))
+  even = stamped([box(-9, 0, -5, 1), box(-8, 0, -3, 1)])
+  var tally = Tally {}
+  root = rebalance(join(line, even, stamped(row_of_blocks(20))), region.world(), edit tally)
+  expect root is :split(split) and split.line == line and split.front == even
+  expect tally.kept > 0
+}
+
+test "the builder's proposals are recognized as the same ground" (seed: u64, is_crowded: Bool) {
+  var rng = random.new(seed)
+  reach = if is_crowded { 4 } else { plane.max_coordinate }
+  branch = stamped(model.random_stamps(edit rng, 10, reach, size: reach / 2) + [box(0, 0, 1, 1)])
+  expect agree(branch, built(branch), region.world())
+}
+
+test "a shallower proposal is discarded if it differs by a sliver" {
+  far = plane.max_coordinate
+  sliver = Stamp { corners: [at(0, 9), at(far, far), at(far - 1, far - 1)], ground: :solid }
+  branch = stamped(row_of_blocks(20) + [sliver])
+  expect choose(branch, built(stamped(row_of_blocks(20))), region.world()) == branch
+  expect choose(branch, built(branch), region.world()) == built(branch)
+}
+
+test "a proposal with the same ground is discarded if it's no shallower" {
+  branch = stamped([box(0, 0, 2, 2)])
+  other = stamped([Stamp { corners: [at(2, 2), at(0, 2), at(0, 0), at(2, 0)], ground: :solid }])
+  expect other != branch and agree(branch, other, region.world())
+  expect choose(branch, other, region.world()) == branch
+}
+
+test "a branch that couldn't be improved isn't tried again at once" {
+  chain = stamped(row_of_blocks(20))
+  expect chain.is_lopsided() and not tree.settled(chain).is_lopsided()
+}
