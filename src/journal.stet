@@ -1,0 +1,98 @@
+// A file of pages that changes all at once or not at all.
+//
+// A change is first saved whole in a journal beside the file. That is the moment when it happens.
+// Its pages are then written in place, and the journal is removed. If a crash leaves the journal
+// there, its pages are read instead of the file's, and they go out again with the next change. So
+// there's no separate repair, and a reader never writes.
+import bytes { Bytes }
+import crc
+import io
+import ./page { Damage, Kind, Number }
+
+data Journal {
+  // How many pages the file had before. All that come after those are in `images`.
+  old_page_count: Size,
+  images: Map<Number, List<u8>> = Map(),
+}
+
+Journal is Bytes { is_saved = true }
+
+pub type Access = reading | writing
+
+// It holds the folder's lock, which readers share.
+pub type PageFile { folder: Path, lock: io.Lock, file: io.File, journal: Journal }
+
+// Where a change that has been committed is. Either way, it will survive a crash.
+pub type Saved = in_place | in_journal(io.Error)
+
+// Makes a file of these pages, unless the folder already has one.
+pub fn create(folder: Path, images: [u8]) {
+  io.make_folders(folder)
+  _lock = io.lock("{folder}/")
+  if io.exists("{folder}/pages") { fail io.error(folder, :exists) }
+  io.remove("{folder}/journal")  // It could only belong to a file that someone has deleted.
+  io.save_new("{folder}/pages", images)
+}
+
+pub fn open(folder: Path, access: Access) -> PageFile {
+  lock = io.lock("{folder}/", shared: access == :reading)
+  file = match access {
+    :reading => io.open("{folder}/pages")
+    :writing => io.open_to_write("{folder}/pages", create: false, durable: false)
+  }
+
+  journal = decode(io.read("{folder}/journal")) catch io.Error { reason: :missing, .. } {
+    Journal { old_page_count: file.size() / page.size }
+  }
+
+  PageFile { folder, lock, file, journal }
+}
+
+pub fn PageFile.read(self, number: Number, kind: Kind) -> List<u8> {
+  if @journal.images.get(number) is some(image) { return page.unseal(number, kind, image) }
+  image = @file.read_exact(Int(number) * page.size, page.size) else fail Damage.missing_page(number)
+  page.unseal(number, kind, image)
+}
+
+// The change stays in memory until `commit`.
+pub fn PageFile.write(edit self, number: Number, kind: Kind, contents: [u8]) {
+  @journal.images[number] = page.seal(number, kind, contents)
+}
+
+pub fn PageFile.commit(take self) -> Saved {
+  // Nothing is overwritten until the journal is safe, and it stays until the pages are safe too.
+  claim before io.File.write_at(_, _, _) { io.save returned _ }
+  claim before io.File.resize(_, _) { io.save returned _ }
+  claim before io.remove(_, _) { io.File.sync returned _ }
+  claim after io.File.sync(_) returned _ { io.File.write_at never called }
+  claim if succeeds { io.save returned _ }
+
+  io.save("{@folder}/journal", encode(@journal))
+  @write_in_place() catch e { return :in_journal(e) }
+  :in_place
+}
+
+fn PageFile.write_in_place(self) {
+  // A new block whose sync once failed may never reach the disk, unless it's cut off first.
+  old_size = @journal.old_page_count * page.size
+  if @file.size() > old_size { @file.resize(old_size) }
+  for number, image in @journal.images { @file.write_at(Int(number) * page.size, image) }
+  @file.sync()
+
+  // If a power cut brings this journal back, it only repeats what the file has.
+  io.remove("{@folder}/journal", durable: false)
+}
+
+fn encode(journal: Journal) -> List<u8> {
+  var saved = bytes.encode(journal)
+  saved.put_le32(crc.crc32c(0, saved))
+  saved
+}
+
+// A journal gets its name only once it's complete, so a crash can't explain a bad one.
+fn decode(saved: [u8]) -> Journal {
+  checksum = saved.le32(saved.size - 4) else fail Damage.bad_journal
+  body = saved[..saved.size - 4]
+  if checksum != crc.crc32c(0, body) { fail Damage.bad_journal }
+  bytes.try_decode<Journal>(body) else fail Damage.bad_journal
+}

@@ -1,0 +1,75 @@
+import system { FakeDisk }
+
+with Fs, Disk, FileInfo, FileControl = FakeDisk.new()
+
+// Writes the same word on the first `count` pages.
+fn write_all(word: Str, count: Number) -> Saved {
+  var file = open("level", :writing)
+  for number in 0..count { file.write(number, :nodes, word) }
+  file.commit()
+}
+
+fn words(count: Number) -> List<Text> {
+  file = open("level", :reading)
+  var found = List<Text>()
+  for number in 0..count { found.push(file.read(number, :nodes).utf8_lossy()) }
+  found
+}
+
+fn create_old() {
+  create("level", page.seal(0, :nodes, "old") + page.seal(1, :nodes, "old"))
+}
+
+test "a change is written in place, and leaves no journal" {
+  create_old()
+  expect write_all("new", 3) == :in_place
+  expect words(3) == ["new", "new", "new"]
+  expect io.list_names("level") == ["pages"]
+  expect words(4) fails Damage.missing_page(3)
+}
+
+test "a power cut at any moment leaves all of a change or none" {
+  create_old()
+  Disk.power_loss_after = each(0..14)
+  is_saved = {
+    _ = write_all("new", 3)
+    true
+  } catch _ {
+    false
+  }
+
+  Disk.restart(each(0..10))
+  if is_saved or words(1) == ["new"] {
+    expect words(3) == ["new", "new", "new"]
+  } else {
+    expect words(2) == ["old", "old"]
+  }
+}
+
+test "a change that's stuck in the journal goes out with the next one" {
+  create_old()
+  Fs.free_bytes = 3 * page.size + 500  // That's room for the journal, but not for the new page too.
+  expect write_all("new", 3) is :in_journal(_)
+  expect words(3) == ["new", "new", "new"]
+  Fs.free_bytes = 1 << 20
+  expect write_all("last", 1) == :in_place
+  expect words(3) == ["last", "new", "new"]
+}
+
+test "a damaged journal is reported, and not skipped" {
+  create_old()
+  var saved = encode(Journal { old_page_count: 2 })
+  saved[0] ^= 1
+  Fs.files["level/journal"] = each(saved, List<u8>())
+  expect words(1) fails Damage.bad_journal
+}
+
+test "a file is never created over another, or with another's journal" {
+  create_old()
+  expect create_old() fails io.Error { reason: :exists, .. }
+  stale = Journal { old_page_count: 2, images: Map.of_pairs([(u32(0), page.seal(0, :nodes, "x"))]) }
+  io.save("level/journal", encode(stale))
+  io.remove("level/pages")
+  create_old()
+  expect words(2) == ["old", "old"]
+}
