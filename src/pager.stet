@@ -1,0 +1,114 @@
+// Hands out a level's pages, and takes back those that are no longer needed.
+//
+// Page 0 is the header. The free pages are listed in a chain of pages that are themselves free:
+// each holds the number of the next, or 0, and then the numbers of others.
+import bytes { Bytes }
+import ./journal { Access, PageFile, Saved }
+import ./page { Damage, Number }
+
+const header_page: Number = 0
+const number_size = 4
+
+data Header {
+  page_count: Number = 1,
+  free_count: Number = 0,
+  free_list: Number = 0,
+  record: List<u8> = [],  // what the caller needs in order to find the rest
+}
+
+Header is Bytes { is_saved = true }
+
+pub type Pager { file: PageFile, header: Header }
+
+pub fn create(folder: Path, record: [u8]) {
+  journal.create(folder, page.seal(header_page, :header, bytes.encode(Header { record })))
+}
+
+pub fn open(folder: Path, access: Access) -> Pager {
+  file = journal.open(folder, access)
+  header =
+    bytes.try_decode<Header>(file.read(header_page, :header)) else fail Damage.bad_page(header_page)
+  Pager { file, header }
+}
+
+pub fn Pager.record(self) -> [u8] { @header.record }
+pub fn Pager.page_count(self) -> Number { @header.page_count }
+pub fn Pager.free_count(self) -> Number { @header.free_count }
+
+pub fn Pager.read(self, number: Number) -> List<u8> { @file.read(number, :nodes) }
+
+// Puts the contents on the page that was freed last. The file only grows if there's none.
+pub fn Pager.add(edit self, contents: [u8]) -> Number {
+  number = @allocate()
+  @file.write(number, :nodes, contents)
+  number
+}
+
+fn Pager.allocate(edit self) -> Number {
+  first = @header.free_list
+  if first == 0 {
+    @header.page_count += 1
+    return @header.page_count - 1
+  }
+
+  list = @read_free_list(first)
+  last_at = list.size - number_size
+  @header.free_count -= 1
+  if last_at == 0 {
+    @header.free_list = list.load_le32(0)
+    return first
+  }
+
+  @file.write(first, :free_list, list[..last_at])
+  list.load_le32(last_at)
+}
+
+pub fn Pager.free(edit self, number: Number) {
+  first = @header.free_list
+  @header.free_count += 1
+  if first != 0 {
+    list = @read_free_list(first)
+    if list.size + number_size <= page.capacity {
+      return @file.write(first, :free_list, concat([list, number.le_bytes()]))
+    }
+  }
+
+  @file.write(number, :free_list, first.le_bytes())
+  @header.free_list = number
+}
+
+fn Pager.read_free_list(self, number: Number) -> List<u8> {
+  list = @file.read(number, :free_list)
+  if list.is_empty() or list.size % number_size != 0 { fail Damage.bad_page(number) }
+  list
+}
+
+pub fn Pager.commit(take self, record: [u8]) -> Saved {
+  var file = take @file
+  file.write(header_page, :header, bytes.encode(Header { ..@header, record }))
+  file.commit()
+}
+
+// Fails unless every page is the header, one of `used` or free, and only one of those.
+pub fn Pager.check(self, used: [Number]) {
+  var seen = Set<Number>()
+  @mark(header_page, edit seen)
+  for number in used { @mark(number, edit seen) }
+
+  var next = @header.free_list
+  while next != 0 {
+    @mark(next, edit seen)
+    list = @read_free_list(next)
+    for at in number_size..list.size by number_size { @mark(list.load_le32(at), edit seen) }
+    next = list.load_le32(0)
+  }
+
+  if seen.size != @header.page_count or seen.size != 1 + used.size + @header.free_count {
+    fail Damage.miscounted_pages
+  }
+}
+
+fn Pager.mark(self, number: Number, edit seen: Set<Number>) {
+  if number >= @header.page_count or seen.has(number) { fail Damage.miscounted_pages }
+  seen.add(number)
+}

@@ -1,0 +1,61 @@
+import system { FakeDisk }
+
+with Fs, Disk, FileInfo, FileControl = FakeDisk.new()
+
+fn open_new() -> Pager {
+  create("level", "first")
+  open("level", :writing)
+}
+
+fn reopened(take pager: Pager) -> Pager {
+  expect pager.commit("next") == :in_place
+  open("level", :writing)
+}
+
+type Step = add(u8) | free(u8) | commit
+
+test "no page is handed out twice or lost, and the file grows only when it's full" (
+  steps: List<Step>,
+) {
+  var pager = open_new(), held = Map<Number, u8>(), most = 0
+  for step in steps.first_items(60) {
+    match step {
+      :add(byte) => {
+        number = pager.add([byte])
+        expect not held.has(number)
+        held[number] = byte
+      }
+      :free(pick) => if held.size > 0 {
+        number = held.keys()[Int(pick) % held.size]
+        _ = held.swap_remove(number)
+        pager.free(number)
+      }
+      :commit => pager = reopened(pager)
+    }
+
+    most = max(most, held.size)
+    expect pager.page_count() == 1 + most
+    pager.check(held.keys())
+    for number, byte in held { expect pager.read(number) == [byte] }
+  }
+}
+
+test "more free pages than one page can list are all used again" {
+  var pager = open_new(), numbers = List<Number>()
+  for _ in 0..1100 { numbers.push(pager.add("a")) }
+  for number in numbers { pager.free(number) }
+  pager = reopened(pager)
+  pager.check([])
+  expect pager.record() == "next".bytes and pager.free_count() == 1100
+
+  for _ in 0..1100 { _ = pager.add("b") }
+  pager.check(numbers)
+}
+
+test "a page that's lost or used twice is found" {
+  var pager = open_new()
+  (first, second) = (pager.add("a"), pager.add("b"))
+  expect pager.check([first]) fails Damage.miscounted_pages
+  pager.free(second)
+  expect pager.check([second]) fails Damage.miscounted_pages
+}
