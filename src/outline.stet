@@ -2,7 +2,7 @@
 // older stamps left behind.
 import ./plane { HalfPlane, Point }
 import ./region { Region }
-import ./tree { Ground, Tree }
+import ./tree { Leaf, Tree }
 
 // The part of `line` from where it enters `start` to where it leaves `end`. In an outline, the
 // inside of `line` is the solid side.
@@ -36,7 +36,8 @@ fn Segment.reversed(self) -> Segment {
   Segment { start: @end, line: @line.opposite(), end: @start }
 }
 
-// The outline inside `cell`, with each straight run as one segment.
+// The outline inside `cell`, with each straight run as one segment. The branch's pages must all
+// be open.
 pub fn of(branch: Tree, cell: Region) -> List<Segment> {
   var pieces = List<Segment>()
   collect(branch, cell, edit pieces)
@@ -75,7 +76,7 @@ fn collect(branch: Tree, cell: Region, edit pieces: List<Segment>) {
 }
 
 // Visits each part of a wall of the branch's cell, with the leaf that it touches.
-fn each_leaf(branch: Tree, wall: Segment, visit: fn(Segment, Ground)) {
+fn each_leaf(branch: Tree, wall: Segment, visit: fn(Segment, Leaf)) {
   match branch {
     :leaf(leaf) => visit(wall, leaf)
     :split(split) => match wall.side(split.line) {

@@ -1,6 +1,6 @@
 // Where a ray first meets something in a tree.
 import ./plane { HalfPlane, Point, Position, Step, Weight }
-import ./tree { Ground, Tree }
+import ./tree { Leaf, Tree }
 
 pub data Ray { origin: Position, dx: Step, dy: Step } where dx != 0 or dy != 0
 
@@ -21,7 +21,7 @@ pub data Mark { time: Time, is_after: Bool }
 pub data Span { from: Mark, to: Mark }
 
 // A stretch that lies in one leaf.
-pub data Stop { leaf: Ground, span: Span }
+pub data Stop { leaf: Leaf, span: Span }
 
 // Every ray has left the level by the end of this.
 pub const whole = Span {
@@ -87,7 +87,7 @@ fn Ray.crossing(self, line: HalfPlane) -> Crossing {
   Crossing { starts_inside, mark: Mark { time, is_after: starts_inside == line.has_its_line() } }
 }
 
-// The first stretch of `span` that isn't empty.
+// The first stretch of `span` that's solid, or on a page that hasn't been opened.
 pub fn Ray.first_stop(self, tree: Tree, span: Span) -> Stop? {
   require span.from.is_before(span.to), not whole.to.is_before(span.to)
 

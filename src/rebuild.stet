@@ -3,25 +3,31 @@ import ./builder
 import ./outline
 import ./plane { Point }
 import ./region { Region }
-import ./tree { Tree, join }
+import ./tree { Link, Tree, join }
 
 // How many rebuilt branches were kept, and how many weren't.
 pub data Tally { kept: Size = 0, discarded: Size = 0 }
 
 // Rebuilds the lowest lopsided branches first, since that often mends those above them.
-pub fn rebalance(take branch: Tree, cell: Region, edit tally: Tally) -> Tree {
+pub fn rebalance<E>(
+  take branch: Tree,
+  cell: Region,
+  edit tally: Tally,
+  load: fn(Link) -> Tree fails E,
+) -> Tree {
   if not branch.has_lopsided() { return branch }
   :split(split) = take branch else panic("a leaf isn't lopsided")
   (line, settled_height) = (split.line, split.settled_height)
   (front, back) = split.into_sides()
-  new_front = rebalance(front, cell.cut(line), edit tally)
-  new_back = rebalance(back, cell.cut(line.opposite()), edit tally)
+  new_front = rebalance(front, cell.cut(line), edit tally, load)
+  new_back = rebalance(back, cell.cut(line.opposite()), edit tally, load)
   joined = join(line, new_front, new_back, settled_height)
   if not joined.is_lopsided() { return joined }
 
   height = joined.height()
-  proposal = builder.build(outline.of(joined, cell))
-  chosen = choose(joined, proposal, cell)
+  opened = tree.open_all(joined, load)
+  proposal = builder.build(outline.of(opened, cell))
+  chosen = choose(opened, proposal, cell)
   if chosen.height() < height { tally.kept += 1 } else { tally.discarded += 1 }
   tree.settled(chosen)
 }

@@ -8,6 +8,8 @@ fn row_of_blocks(count: Size) -> List<Stamp> {
   List.filled_by(count, i => box(3 * i, 0, 3 * i + 2, 1 + i % 3))
 }
 
+fn no_pages(_link: Link) -> Tree { panic("these trees are wholly in memory") }
+
 fn built(branch: Tree) -> Tree { builder.build(outline.of(branch, region.world())) }
 
 test "a level that's built from left to right stays shallow, and keeps its ground" {
@@ -15,7 +17,7 @@ test "a level that's built from left to right stays shallow, and keeps its groun
   var root = Tree.leaf(:empty), tally = Tally {}
   for stamp in stamps {
     root = stamping.stamp(root, shape.polygon(stamp.corners), stamp.ground)
-    root = rebalance(root, region.world(), edit tally)
+    root = rebalance(root, region.world(), edit tally, no_pages)
     expect root.height() <= 2 * root.size().bit_width() + 6 and not root.has_lopsided()
   }
 
@@ -30,7 +32,8 @@ test "only the lopsided branch is rebuilt" {
   line = plane.left_of(at(-1, 0), at(-1, 1))
   even = stamped([box(-9, 0, -5, 1), box(-8, 0, -3, 1)])
   var tally = Tally {}
-  root = rebalance(join(line, even, stamped(row_of_blocks(20))), region.world(), edit tally)
+  root =
+    rebalance(join(line, even, stamped(row_of_blocks(20))), region.world(), edit tally, no_pages)
   expect root is :split(split) and split.line == line and split.front == even
   expect tally.kept > 0
 }

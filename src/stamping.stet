@@ -2,10 +2,32 @@
 import ./plane { HalfPlane, Point }
 import ./region { Region }
 import ./shape { Shape }
-import ./tree { Ground, Tree, join }
+import ./tree { Ground, Link, Tree, join }
 
 // A piece with more edges of its own is halved first, so that it doesn't make a long chain.
 const max_chain = 12
+
+// Opens the pages that an edge of the shape runs through, which has to be done before it's stamped.
+// Those that it misses or wholly covers aren't read.
+pub fn open_under<E>(take branch: Tree, piece: Region, load: fn(Link) -> Tree fails E) -> Tree {
+  if piece.fills_cell() { return branch }
+  match take branch {
+    :leaf(:stored(link)) => open_under(load(link), piece, load)
+    :leaf(leaf) => :leaf(leaf)
+    :split(split) => {
+      (line, settled_height) = (split.line, split.settled_height)
+      (front, back) = split.into_sides()
+      new_front = if piece.clip(line) is some(part) { open_under(front, part, load) } else { front }
+      new_back = if piece.clip(line.opposite()) is some(part) {
+        open_under(back, part, load)
+      } else {
+        back
+      }
+
+      join(line, new_front, new_back, settled_height)
+    }
+  }
+}
 
 pub fn stamp(take tree: Tree, shape: Shape, ground: Ground) -> Tree {
   // The points that the shape covers get its ground, and no other point changes.
@@ -24,9 +46,9 @@ fn stamp_piece(take branch: Tree, piece: Region, ground: Ground) -> Tree {
     }
   }
 
-  // With no edge of its own left, the piece fills the cell.
-  if piece.edges.all(edge => edge.is_wall) { return :leaf(ground) }
+  if piece.fills_cell() { return :leaf(ground) }
   match take branch {
+    :leaf(:stored(_)) => panic("`open_under` opens every page that's partly covered")
     :leaf(leaf) if leaf == ground => :leaf(leaf)
     :leaf(leaf) => {
       line = next_line(piece)

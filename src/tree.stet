@@ -1,9 +1,16 @@
 // The tree of dividing lines. Nothing here reads or writes a file.
+import ./page
 import ./plane { HalfPlane, Point }
 
-pub type Ground = empty | solid
+// A branch that's on a page of its own, with enough about it to judge the branches above.
+pub data Link { page: page.Number, height: u32, size: Size }
 
-pub type Tree = leaf(Ground) | split(Split)
+// Only part of a tree is in memory. It ends wherever a page hasn't been opened.
+pub type Leaf = empty | solid | stored(Link)
+
+pub type Ground = Leaf where it is :empty | :solid
+
+pub type Tree = leaf(Leaf) | split(Split)
 
 // `front` describes the points that `line` contains, and `back` the rest.
 pub type Split {
@@ -24,7 +31,8 @@ pub type Split {
 // The most lines that a point is tested against.
 pub fn Tree.height(self) -> Int {
   match self {
-    :leaf(_) => 0
+    :leaf(:stored(link)) => link.height
+    :leaf(:empty | :solid) => 0
     :split(split) => split.height
   }
 }
@@ -32,7 +40,8 @@ pub fn Tree.height(self) -> Int {
 // The number of lines.
 pub fn Tree.size(self) -> Int {
   match self {
-    :leaf(_) => 0
+    :leaf(:stored(link)) => link.size
+    :leaf(:empty | :solid) => 0
     :split(split) => split.size
   }
 }
@@ -51,7 +60,7 @@ pub fn Tree.is_lopsided(self) -> Bool {
 pub fn Tree.has_lopsided(self) -> Bool { self is :split(split) and split.has_lopsided }
 
 // What a tree means. Every claim about the ground is stated in terms of this.
-pub spec fn Tree.at(self, point: Point) -> Ground {
+pub spec fn Tree.at(self, point: Point) -> Leaf {
   match self {
     :leaf(leaf) => leaf
     :split(split) => if split.line.contains(point) {
@@ -62,7 +71,7 @@ pub spec fn Tree.at(self, point: Point) -> Ground {
   }
 }
 
-pub fn Tree.locate(self, point: Point) -> Ground {
+pub fn Tree.locate(self, point: Point) -> Leaf {
   claim result == @at(point)
 
   match self {
@@ -104,6 +113,18 @@ pub fn settled(take branch: Tree) -> Tree {
     :split(split) => {
       Split { line, front, back, height, .. } = take split
       join(line, front, back, u32(height))
+    }
+  }
+}
+
+// Replaces every link with the branch that it stands for.
+pub fn open_all<E>(take branch: Tree, load: fn(Link) -> Tree fails E) -> Tree {
+  match take branch {
+    :leaf(:stored(link)) => open_all(load(link), load)
+    :leaf(leaf) => :leaf(leaf)
+    :split(split) => {
+      Split { line, settled_height, front, back, .. } = take split
+      join(line, open_all(front, load), open_all(back, load), settled_height)
     }
   }
 }
