@@ -66,6 +66,11 @@ fn Mark.is_before(self, other: Mark) -> Bool {
   mine < theirs or (mine == theirs and other.is_after and not @is_after)
 }
 
+// What's left of the span beyond a part of it, if anything is.
+pub fn Span.after(self, part: Span) -> Span? {
+  if part.to.is_before(@to) { Span { ..self, from: part.to } } else { none }
+}
+
 // A ray is on one side of a line up to a mark, and on the other side from there on.
 data Crossing { starts_inside: Bool, mark: Mark }
 

@@ -117,6 +117,15 @@ pub fn settled(take branch: Tree) -> Tree {
   }
 }
 
+// The links at which the part in memory ends.
+pub fn Tree.links(self) -> List<Link> {
+  match self {
+    :leaf(:stored(link)) => [link]
+    :leaf(:empty | :solid) => []
+    :split(split) => split.front.links() + split.back.links()
+  }
+}
+
 // Replaces every link with the branch that it stands for.
 pub fn open_all<E>(take branch: Tree, load: fn(Link) -> Tree fails E) -> Tree {
   match take branch {

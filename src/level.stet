@@ -1,0 +1,102 @@
+// A level on disk: stamps and queries on a tree that's read a page at a time.
+import bytes { Bytes }
+import lru { Lru }
+import ./journal { Access, Saved }
+import ./packing
+import ./page { Damage }
+import ./pager { Pager }
+import ./plane { Point }
+import ./ray { Ray, Span }
+import ./rebuild { Tally }
+import ./region
+import ./shape { Shape }
+import ./stamping
+import ./tree { Ground, Link, Tree }
+
+const max_cached_pages = 1024
+
+type Cache = Lru<Link, Frozen<Tree>>
+
+// What the header page says about the tree. A new level has no pages for it.
+data Record { root: Link? = none, stamps: Size = 0, rebuilds: Tally = Tally {} }
+
+Record is Bytes { is_saved = true }
+
+// A level that's open and locked. Stamps change `root`, in memory, and no page changes until
+// `commit`. So what's in the cache stays true.
+pub type Level {
+  pager: Pager,
+  record: Record,
+  root: Tree,
+  cache: Cache = Lru.new(max_cached_pages, max_cached_pages),
+}
+
+pub fn create(folder: Path) { pager.create(folder, bytes.encode(Record {})) }
+
+pub fn open(folder: Path, access: Access) -> Level {
+  pages = pager.open(folder, access)
+  record = bytes.try_decode<Record>(pages.record()) else fail Damage.bad_page(0)
+  root = Tree.leaf(if record.root is some(link) { :stored(link) } else { :empty })
+  Level { pager: pages, record, root }
+}
+
+fn load(pages: Pager, link: Link) -> Tree { packing.unpack(link, pages.read(link.page)) }
+
+fn load_cached(pages: Pager, link: Link, edit cache: Cache) -> Frozen<Tree> {
+  if cache.get(link) is some(branch) { return branch }
+  branch = Frozen.of(load(pages, link))
+  _ = cache.put(link, branch, 1)
+  branch
+}
+
+// It takes the level, so that one whose stamp failed partway can't be committed.
+pub fn Level.stamp(take self, shape: Shape, ground: Ground) -> Level {
+  Level { pager: pages, record, root, cache } = take self
+  var rebuilds = record.rebuilds
+  opened = stamping.open_under(root, shape.region, link => load(pages, link))
+  stamped = stamping.stamp(opened, shape, ground)
+  balanced = rebuild.rebalance(stamped, region.world(), edit rebuilds, link => load(pages, link))
+  counted = Record { ..record, stamps: record.stamps + 1, rebuilds }
+  Level { pager: pages, record: counted, root: balanced, cache }
+}
+
+// Saves all the stamps since the level was opened, as one change.
+pub fn Level.commit(take self) -> Saved {
+  var replaced = List<page.Number>()
+  if @record.root is some(link) { @list_pages(link, Set.of(@root.links()), edit replaced) }
+
+  // Freeing comes first, so that the changed branches go back on the pages that they came from.
+  var pages = take @pager
+  for number in reverse replaced { pages.free(number) }
+  root = packing.store(@root, contents => pages.add(contents))
+  pages.commit(bytes.encode(Record { ..@record, root }))
+}
+
+// Lists the pages of a stored branch, apart from the branches in `skipped`.
+fn Level.list_pages(self, link: Link, skipped: Set<Link>, edit numbers: List<page.Number>) {
+  if skipped.has(link) { return }
+  for below in load(@pager, link).links() { @list_pages(below, skipped, edit numbers) }
+  numbers.push(link.page)
+}
+
+pub fn Level.is_solid(edit self, point: Point) -> Bool {
+  var leaf = @root.locate(point)
+  while leaf is :stored(link) { leaf = load_cached(@pager, link, edit @cache).locate(point) }
+  leaf == :solid
+}
+
+// Where the ray's solid points begin, if it has any.
+pub fn Level.first_hit(edit self, beam: Ray) -> Point? {
+  first_hit_in(@root, beam, ray.whole, @pager, edit @cache)
+}
+
+fn first_hit_in(branch: Tree, beam: Ray, span: Span, pages: Pager, edit cache: Cache) -> Point? {
+  var rest = span
+  loop {
+    stop = try beam.first_stop(branch, rest)
+    :stored(link) = stop.leaf else return beam.point_at(stop.span.from.time)
+    below = load_cached(pages, link, edit cache)
+    if first_hit_in(below.value, beam, stop.span, pages, edit cache) is some(hit) { return hit }
+    rest = try rest.after(stop.span)
+  }
+}

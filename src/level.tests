@@ -1,0 +1,68 @@
+import random
+import system { FakeDisk }
+import ./model { Stamp, at, box }
+
+with Fs, Disk, FileInfo, FileControl = FakeDisk.new()
+
+fn commit_stamps(stamps: [Stamp]) {
+  var level = open("level", :writing)
+  for stamp in stamps {
+    level = level.stamp(shape.polygon(stamp.corners), stamp.ground)
+  }
+
+  expect level.commit() == :in_place
+}
+
+// Stamps in a band that runs from left to right, as a level is often made.
+fn band(edit rng: random.Rng, count: Size) -> List<Stamp> {
+  var stamps = List<Stamp>()
+  for index in 0..count {
+    corners = model.random_corners(edit rng, 30, at(10 * index, rng.below(100)))
+    stamps.push(Stamp { corners, ground: if rng.below(3) == 0 { :empty } else { :solid } })
+  }
+
+  stamps
+}
+
+test "a level of many pages answers as the model does" {
+  set_time_limit(120s)
+  var rng = random.new(each(1, 2))
+  stamps = band(edit rng, 1200) + [box(2000, -99, 5000, 150, :empty), box(4000, 0, 6500, 20)]
+  create("level")
+  for group in stamps.chunks(9) { commit_stamps(group) }
+
+  var level = open("level", :reading)
+  expect level.pager.page_count() >= 10 and level.record.rebuilds.kept > 0
+  for stamp in stamps {
+    point = stamp.corners[0].point()
+    expect level.is_solid(point) == (model.ground_at(stamps, point) == :solid)
+  }
+
+  for _ in 0..60 {
+    origin = at(rng.below(12_000), rng.below(200) - 50)
+    target = at(rng.below(12_000), rng.below(200) - 50)
+    beam = ray.through(origin, target) else continue
+    expect model.are_same(level.first_hit(beam), model.first_hit(stamps, origin, target))
+  }
+}
+
+test "pages that a stamp wipes out are used again" {
+  var rng = random.new(1)
+  stamps = band(edit rng, 400)
+  create("level")
+  commit_stamps(stamps)
+  size = Fs.files["level/pages"].size
+
+  commit_stamps([box(-9999, -9999, 9999, 9999, :empty)])
+  expect open("level", :reading).pager.free_count() == size / page.size - 2
+  commit_stamps(stamps)
+  expect Fs.files["level/pages"].size == size
+}
+
+test "a stamp that isn't committed leaves no trace" {
+  create("level")
+  before = Fs.files["level/pages"]
+  var level = open("level", :writing).stamp(shape.box(at(0, 0), at(2, 2)), :solid)
+  expect level.is_solid(at(1, 1).point())
+  expect Fs.files["level/pages"] == before
+}
