@@ -1,0 +1,81 @@
+// What can be asked of a level, and how requests and answers are written.
+import ./level { Level }
+import ./plane { Coordinate, Point, Position, Scaled, Weight }
+import ./ray { Ray }
+import ./shape { Shape }
+import ./tree { Ground }
+
+pub type Request = stamp(Shape, Ground) | point(Position) | ray(Ray)
+
+pub type Verb = fill | carve | point | ray
+
+pub table BadRequest | message: LogLine {
+  bad_position       | "a position is X,Y, with whole numbers from -1000000000 to 1000000000"
+  too_few_corners    | "a stamp needs two opposite corners of a box, or three or more of a shape"
+  not_one_position   | "a point needs one position"
+  not_two_positions  | "a ray needs two different positions: its start, and one that it passes"
+}
+
+pub fn parse(verb: Verb, words: [Text]) -> Request {
+  var positions = List<Position>()
+  for word in words {
+    positions.push(parse_position(word) else fail BadRequest.bad_position)
+  }
+
+  match verb {
+    :fill => :stamp(shape_of(positions), :solid)
+    :carve => :stamp(shape_of(positions), :empty)
+    :point => {
+      [position] = positions else fail BadRequest.not_one_position
+      :point(position)
+    }
+    :ray => {
+      [origin, target] = positions else fail BadRequest.not_two_positions
+      :ray(ray.through(origin, target) else fail BadRequest.not_two_positions)
+    }
+  }
+}
+
+fn parse_position(word: Str) -> Position? {
+  (x, y) = word.cut(',')
+  Position { x: try Coordinate.of(try x.to_int()), y: try Coordinate.of(try (try y).to_int()) }
+}
+
+fn shape_of(corners: [Position]) -> Shape {
+  match corners {
+    [] | [_] => fail BadRequest.too_few_corners
+    [first, second] => shape.box(first, second)
+    else => shape.polygon(corners)
+  }
+}
+
+// Adds a line to `answers` if the request is a query.
+pub fn Request.apply(self, take level: Level, edit answers: Text) -> Level {
+  match self {
+    :stamp(shape, ground) => return level.stamp(shape, ground)
+    :point(position) =>
+      answers.add(if level.is_solid(position.point()) { "solid\n" } else { "empty\n" })
+    :ray(ray) => answers.add(describe_hit(level.first_hit(ray)))
+  }
+
+  level
+}
+
+fn describe_hit(hit: Point?) -> Text {
+  point = hit else return "miss\n"
+  "hit {fraction(point.x, point.weight)},{fraction(point.y, point.weight)}\n"
+}
+
+// In lowest terms, and with no denominator if that's 1.
+fn fraction(numerator: Scaled, denominator: Weight) -> Text {
+  divisor = Int(numerator % denominator).gcd(denominator)
+  if divisor == denominator {
+    "{numerator / divisor}"
+  } else {
+    "{numerator / divisor}/{denominator / divisor}"
+  }
+}
+
+expect fraction(0, 7) == "0"
+expect fraction(-12, 4) == "-3"
+expect fraction(-14, 4) == "-7/2"
