@@ -3,16 +3,17 @@ import cli
 import io
 import ./level
 import ./page { Damage }
-import ./request { BadRequest, Request, Verb }
+import ./request { BadLine, BadRequest, Request }
 import ./shape { BadShape }
 
 // Carves and fills a level of solid and empty ground. LEVEL is a folder, and a position is X,Y.
 type Command =
-  | new(level: cli.File)                             // make a level that's all empty
-  | fill(level: cli.File, corners: List<Text>)       // make a convex shape solid
-  | carve(level: cli.File, corners: List<Text>)      // make a convex shape empty
-  | point(level: cli.File, position: Text)           // say whether a point is solid
+  | new(level: cli.File)  // make a level that's all empty
+  | fill(level: cli.File, corners: List<Text>)  // make a convex shape solid
+  | carve(level: cli.File, corners: List<Text>)  // make a convex shape empty
+  | point(level: cli.File, position: Text)  // say whether a point is solid
   | ray(level: cli.File, from: Text, through: Text)  // say where a ray first hits solid ground
+  | batch(level: cli.File)  // do those four from standard input, a line each, as one change
 
 Command is cli.Cli
 
@@ -27,6 +28,7 @@ fn run(command: Command) {
     :carve(folder, corners) => serve(folder.path(), [request.parse(:carve, corners)])
     :point(folder, position) => serve(folder.path(), [request.parse(:point, [position])])
     :ray(folder, from, through) => serve(folder.path(), [request.parse(:ray, [from, through])])
+    :batch(folder) => serve(folder.path(), request.parse_lines(io.read_stdin()))
   }
 }
 
@@ -51,6 +53,7 @@ fn main() -> u8 {
       io.Error(problem) => io.report(exit_failed, "ground: {problem}")
       BadRequest(problem) => io.report(exit_bad_request, "ground: {problem.message}")
       BadShape(problem) => io.report(exit_bad_request, "ground: {problem.message}")
+      BadLine(line) => io.report(exit_bad_request, "ground: line {line.number}: {line.problem}")
       Damage(damage) => io.report(exit_damaged, "ground: {damage}")
     }
   }

@@ -1,5 +1,7 @@
 // These tests run the real main on a simulated machine.
+import random
 import server/scenarios { CommandResult, run_command }
+import ./model { Stamp }
 
 // Starts with a level called "cave", which has a floor from 0,0 to 100,10.
 fn with_cave(scene: fn()) {
@@ -61,5 +63,48 @@ test "a level is never made by accident, or over another" with scenarios {
     expect run_command("fill cav 0,0 1,1") == refusal(1, "\"cav/\": no such file or folder")
     expect run_command("new cave") == refusal(1, "\"cave\": it already exists")
     expect output("point cave 1,1") == "solid\n"
+  })
+}
+
+test "a batch answers each query in turn" with scenarios {
+  with_cave(() => {
+    script = "point 5,5\r\n\n# Dig a pit.\ncarve 2,2 8,10  # here\npoint 5,5\nray 5,20 5,19"
+    expect output("batch cave", script) == "solid\nempty\nhit 5,2\n"
+    expect output("point cave 5,5") == "empty\n"
+    expect output("batch cave", "") == ""
+  })
+}
+
+test "a batch with a bad line changes nothing" with scenarios {
+  with_cave(() => {
+    expect run_command("batch cave", input: "carve 0,0 9,9\n\nfill 0,0 0,5\n")
+      == refusal(2, "line 3: the shape has no area")
+    expect run_command("batch cave", input: "carve 0,0 9,9\ndig 1,1\n")
+      == refusal(2, "line 2: a line starts with fill, carve, point or ray")
+    expect run_command("batch cave", input: "point 1,1 2,2\n")
+      == refusal(2, "line 1: a point needs one position")
+    expect output("point cave 5,5") == "solid\n"
+  })
+}
+
+fn stamp_command(stamp: Stamp, folder: Str) -> Text {
+  corners = stamp.corners.map(corner => "{corner.x},{corner.y}").join(" ")
+  "{if stamp.ground == :solid { "fill" } else { "carve" }} {folder} {corners}"
+}
+
+test "the command matches the model" (seed: u64) with scenarios {
+  var rng = random.new(seed), queries = "", expected = ""
+  stamps = model.random_stamps(edit rng, 5, reach: 4, size: 3)
+  for x in -4..=4 {
+    for y in -4..=4 {
+      queries.add("point {x},{y}\n")
+      expected.add("{model.ground_at(stamps, model.at(x, y).point())}\n")
+    }
+  }
+
+  scenarios.run(main, autostart: false, () => {
+    expect output("new level") == ""
+    for stamp in stamps { expect output(stamp_command(stamp, "level")) == "" }
+    expect output("batch level", queries) == expected
   })
 }

@@ -2,7 +2,7 @@
 import ./level { Level }
 import ./plane { Coordinate, Point, Position, Scaled, Weight }
 import ./ray { Ray }
-import ./shape { Shape }
+import ./shape { BadShape, Shape }
 import ./tree { Ground }
 
 pub type Request = stamp(Shape, Ground) | point(Position) | ray(Ray)
@@ -10,6 +10,7 @@ pub type Request = stamp(Shape, Ground) | point(Position) | ray(Ray)
 pub type Verb = fill | carve | point | ray
 
 pub table BadRequest | message: LogLine {
+  unknown_verb       | "a line starts with fill, carve, point or ray"
   bad_position       | "a position is X,Y, with whole numbers from -1000000000 to 1000000000"
   too_few_corners    | "a stamp needs two opposite corners of a box, or three or more of a shape"
   not_one_position   | "a point needs one position"
@@ -34,6 +35,33 @@ pub fn parse(verb: Verb, words: [Text]) -> Request {
       :ray(ray.through(origin, target) else fail BadRequest.not_two_positions)
     }
   }
+}
+
+pub data BadLine { number: Int, problem: LogLine }
+
+// Reads a request from each line. A # starts a comment, and blank lines are skipped.
+pub fn parse_lines(input: [u8]) -> List<Request> {
+  var requests = List<Request>(), number = 0
+  for line in input.split('\n') {
+    number += 1
+    words = line.cut('#').0.words().map(word => word.utf8_lossy())
+    if words.is_empty() { continue }
+    request = parse_words(words) catch e {
+      fail match e {
+        BadRequest(problem) => BadLine { number, problem: problem.message }
+        BadShape(problem) => BadLine { number, problem: problem.message }
+      }
+    }
+
+    requests.push(request)
+  }
+
+  requests
+}
+
+fn parse_words(words: [Text]) -> Request {
+  verb = Verb.from_name(words[0]) else fail BadRequest.unknown_verb
+  parse(verb, words[1..])
 }
 
 fn parse_position(word: Str) -> Position? {
