@@ -8,7 +8,7 @@ import ./pager { Pager }
 import ./plane { Point }
 import ./ray { Ray, Span }
 import ./rebuild { Tally }
-import ./region
+import ./region { Region }
 import ./shape { Shape }
 import ./stamping
 import ./tree { Ground, Link, Tree }
@@ -98,5 +98,49 @@ fn first_hit_in(branch: Tree, beam: Ray, span: Span, pages: Pager, edit cache: C
     below = load_cached(pages, link, edit cache)
     if first_hit_in(below.value, beam, stop.span, pages, edit cache) is some(hit) { return hit }
     rest = try rest.after(stop.span)
+  }
+}
+
+// A line for each fact, as a name and a number.
+pub fn Level.info(self) -> Text {
+  """
+    stamps {@record.stamps}
+    lines {@root.size()}
+    height {@root.height()}
+    rebuilds-kept {@record.rebuilds.kept}
+    rebuilds-discarded {@record.rebuilds.discarded}
+    pages {@pager.page_count()}
+    free-pages {@pager.free_count()}
+
+    """
+}
+
+// Reads the whole level, and fails at the first damage.
+pub fn Level.check(self) {
+  var used = List<page.Number>()
+  @check_branch(@root, region.world(), 0, edit used)
+  @pager.check(used)
+}
+
+// The branch is on page `number`. Rebuilding relies on each of its lines crossing its cell.
+fn Level.check_branch(
+  self,
+  branch: Tree,
+  cell: Region,
+  number: page.Number,
+  edit used: List<page.Number>,
+) {
+  match branch {
+    :leaf(:empty | :solid) => {}
+    :leaf(:stored(link)) => {
+      used.push(link.page)
+      @check_branch(load(@pager, link), cell, link.page, edit used)
+    }
+    :split(split) => {
+      (front, back) = (split.line, split.line.opposite())
+      if cell.is_inside(front) or cell.is_inside(back) { fail Damage.bad_page(number) }
+      @check_branch(split.front, cell.cut(front), number, edit used)
+      @check_branch(split.back, cell.cut(back), number, edit used)
+    }
   }
 }

@@ -33,6 +33,7 @@ test "a level of many pages answers as the model does" {
 
   var level = open("level", :reading)
   expect level.pager.page_count() >= 10 and level.record.rebuilds.kept > 0
+  level.check()
   for stamp in stamps {
     point = stamp.corners[0].point()
     expect level.is_solid(point) == (model.ground_at(stamps, point) == :solid)
@@ -57,6 +58,7 @@ test "pages that a stamp wipes out are used again" {
   expect open("level", :reading).pager.free_count() == size / page.size - 2
   commit_stamps(stamps)
   expect Fs.files["level/pages"].size == size
+  open("level", :reading).check()
 }
 
 test "a stamp that isn't committed leaves no trace" {
@@ -65,4 +67,13 @@ test "a stamp that isn't committed leaves no trace" {
   var level = open("level", :writing).stamp(shape.box(at(0, 0), at(2, 2)), :solid)
   expect level.is_solid(at(1, 1).point())
   expect Fs.files["level/pages"] == before
+}
+
+test "a check finds a line that misses its cell" {
+  create("level")
+  line = plane.left_of(at(0, 0), at(1, 0))
+  var level = open("level", :writing)
+  level.root = tree.join(line, tree.join(line, :leaf(:solid), :leaf(:empty)), :leaf(:empty))
+  expect level.commit() == :in_place
+  expect open("level", :reading).check() fails Damage.bad_page(1)
 }

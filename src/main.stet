@@ -14,6 +14,8 @@ type Command =
   | point(level: cli.File, position: Text)  // say whether a point is solid
   | ray(level: cli.File, from: Text, through: Text)  // say where a ray first hits solid ground
   | batch(level: cli.File)  // do those four from standard input, a line each, as one change
+  | info(level: cli.File)  // count the stamps, lines, rebuilds and pages
+  | check(level: cli.File)  // read the whole level, and report any damage
 
 Command is cli.Cli
 
@@ -29,6 +31,11 @@ fn run(command: Command) {
     :point(folder, position) => serve(folder.path(), [request.parse(:point, [position])])
     :ray(folder, from, through) => serve(folder.path(), [request.parse(:ray, [from, through])])
     :batch(folder) => serve(folder.path(), request.parse_lines(io.read_stdin()))
+    :info(folder) => io.write_stdout(level.open(folder.path(), :reading).info())
+    :check(folder) => {
+      level.open(folder.path(), :reading).check()
+      io.write_stdout("ok\n")
+    }
   }
 }
 

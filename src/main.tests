@@ -1,6 +1,6 @@
 // These tests run the real main on a simulated machine.
 import random
-import server/scenarios { CommandResult, run_command }
+import server/scenarios { CommandResult, read_file_bytes, run_command, write_file }
 import ./model { Stamp }
 
 // Starts with a level called "cave", which has a floor from 0,0 to 100,10.
@@ -106,5 +106,29 @@ test "the command matches the model" (seed: u64) with scenarios {
     expect output("new level") == ""
     for stamp in stamps { expect output(stamp_command(stamp, "level")) == "" }
     expect output("batch level", queries) == expected
+  })
+}
+
+test "info counts what the level has" with scenarios {
+  with_cave(() => {
+    expect output("info cave")
+      == "stamps 1\nlines 4\nheight 4\nrebuilds-kept 0\nrebuilds-discarded 0\npages 2\nfree-pages 0\n"
+    expect output("check cave") == "ok\n"
+  })
+}
+
+test "damage is reported by every command, and isn't written over" with scenarios {
+  number = each(0, 1)
+  with_cave(() => {
+    var pages = read_file_bytes("cave/pages") else panic("the level has its file")
+    pages[number * page.size + 9] ^= 1
+    write_file("cave/pages", pages)
+    for command in ["check cave", "point cave 1,1", "ray cave 0,0 1,1", "carve cave 1,1 2,2"] {
+      expect run_command(command) == refusal(3, "page {number} is damaged")
+    }
+
+    expect read_file_bytes("cave/pages") == pages
+    write_file("cave/pages", pages[..number * page.size + 100])
+    expect run_command("check cave") == refusal(3, "page {number} is missing")
   })
 }
