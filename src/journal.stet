@@ -22,6 +22,8 @@ pub type Access = reading | writing
 // It holds the folder's lock, which readers share.
 pub type PageFile { folder: Path, lock: io.Lock, file: io.File, journal: Journal }
 
+pub data NoLevel { folder: Text }
+
 // Where a change that has been committed is. Either way, it will survive a crash.
 pub type Saved = in_place | in_journal(io.Error)
 
@@ -35,6 +37,8 @@ pub fn create(folder: Path, images: [u8]) {
 }
 
 pub fn open(folder: Path, access: Access) -> PageFile {
+  // A `create` that was cut short may leave an empty folder, which is the same as none.
+  if not io.exists("{folder}/pages") { fail NoLevel { folder: "{folder}" } }
   lock = io.lock("{folder}/", shared: access == :reading)
   file = match access {
     :reading => io.open("{folder}/pages")

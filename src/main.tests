@@ -1,6 +1,8 @@
 // These tests run the real main on a simulated machine.
 import random
-import server/scenarios { CommandResult, read_file_bytes, run_command, write_file }
+import server/scenarios {
+  CommandResult, check_all_or_nothing, check_concurrent, read_file_bytes, run_command, write_file,
+}
 import ./model { Stamp }
 
 // Starts with a level called "cave", which has a floor from 0,0 to 100,10.
@@ -60,7 +62,7 @@ test "a request that makes no sense is refused" with scenarios {
 
 test "a level is never made by accident, or over another" with scenarios {
   with_cave(() => {
-    expect run_command("fill cav 0,0 1,1") == refusal(1, "\"cav/\": no such file or folder")
+    expect run_command("fill cav 0,0 1,1") == refusal(1, "there's no level at cav")
     expect run_command("new cave") == refusal(1, "\"cave\": it already exists")
     expect output("point cave 1,1") == "solid\n"
   })
@@ -131,4 +133,62 @@ test "damage is reported by every command, and isn't written over" with scenario
     write_file("cave/pages", pages[..number * page.size + 100])
     expect run_command("check cave") == refusal(3, "page {number} is missing")
   })
+}
+
+// Posts that stand on the floor and reach far to its right.
+fn posts(from: Int, to: Int) -> Text {
+  List
+    .filled_by(to - from, i => "fill {3 * (from + i)},10 {3 * (from + i) + 2},{20 + i}\n")
+    .join("")
+}
+
+// The same level with enough posts to take up several pages.
+fn with_large_cave(scene: fn()) {
+  with_cave(() => {
+    expect output("batch cave", posts(0, 400)) == ""
+    expect not output("info cave").contains("\npages 2\n")
+    scene()
+  })
+}
+
+// Between them, these would show a stamp that had reached only some of its pages.
+const readings: List<Text> = [
+  "check cave",
+  "ray cave 1,999 1,0",
+  "ray cave 1195,999 1195,0",
+  "point cave 1501,15",
+]
+
+table Change     | arguments: Str              | new_posts: Int {
+  across_pages   | "carve cave 0,15 1200,999"  | 0
+  frees_pages    | "carve cave -9,-9 1100,999" | 0
+  grows_the_file | "batch cave"                | 300
+}
+
+test "whatever fails, a stamp appears whole or not at all" with scenarios {
+  set_time_limit(300s)
+  change = each(Change.all)
+  input = posts(400, 400 + change.new_posts)
+  with_large_cave(() => check_all_or_nothing(change.arguments, input, reads: readings))
+}
+
+test "whatever fails, a new level is whole or missing" with scenarios {
+  scenarios.run(main, autostart: false, () => check_all_or_nothing("new cave", reads: [
+    "check cave",
+  ]))
+}
+
+table Concurrent | arguments: Str {
+  fill           | "fill cave 40,0 60,30"
+  carve          | "carve cave 45,5 55,50"
+  ray            | "ray cave 50,99 50,0"
+  check          | "check cave"
+}
+
+test "two commands at once act as if one ran after the other" with scenarios {
+  (first, second) = (each(Concurrent.all), each(Concurrent.all))
+  with_cave(() => check_concurrent(first.arguments, second.arguments, reads: [
+    "info cave",
+    "ray cave 50,99 50,0",
+  ]))
 }
