@@ -111,6 +111,7 @@ pub fn Level.info(self) -> Text {
     rebuilds-discarded {@record.rebuilds.discarded}
     pages {@pager.page_count()}
     free-pages {@pager.free_count()}
+    page-depth {@record.root?.depth else 0}
 
     """
 }

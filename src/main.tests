@@ -115,6 +115,7 @@ test "info counts what the level has" with scenarios {
   with_cave(() => {
     expect output("info cave")
       == "stamps 1\nlines 4\nheight 4\nrebuilds-kept 0\nrebuilds-discarded 0\npages 2\nfree-pages 0\n"
+        + "page-depth 1\n"
     expect output("check cave") == "ok\n"
   })
 }

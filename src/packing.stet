@@ -13,43 +13,63 @@ const solid_tag: u8 = 1
 const link_tag: u8 = 2
 const line_tag: u8 = 3
 
+// No page but the root's holds less than this.
+const min_fill = page.capacity / 8
+
+// The top of a branch, and the most pages that are read below it.
+data Packed { nodes: List<u8>, depth: u32 }
+
 // `add_page` saves a page's contents, and returns its number.
 pub fn store<E>(root: Tree, add_page: fn([u8]) -> page.Number fails E) -> Link {
   if root is :leaf(:stored(link)) { return link }
-  link_to(root, add_page(pack(root, add_page)))
+  save(root, pack(root, add_page), add_page)
 }
 
-fn link_to(branch: Tree, number: page.Number) -> Link {
-  Link { page: number, height: u32(branch.height()), size: branch.size() }
+fn save<E>(branch: Tree, top: Packed, add_page: fn([u8]) -> page.Number fails E) -> Link {
+  height = u32(branch.height())
+  Link { page: add_page(top.nodes), height, size: branch.size(), depth: top.depth + 1 }
 }
 
-// Returns as much of the top of the branch as fits on a page. When the two sides don't fit
-// together, the larger moves to a page of its own, so every page but the root's is about half full
-// or more.
-fn pack<E>(branch: Tree, add_page: fn([u8]) -> page.Number fails E) -> List<u8> {
+// Returns the top of the branch, which fits on a page, and saves the rest.
+fn pack<E>(branch: Tree, add_page: fn([u8]) -> page.Number fails E) -> Packed {
   match branch {
-    :leaf(leaf) => encode_leaf(leaf)
+    :leaf(leaf) => pack_leaf(leaf)
     :split(split) => {
       var front = pack(split.front, add_page), back = pack(split.back, add_page)
       line = encode_line(split)
-      while front.size + back.size + line.size > page.capacity {
-        if front.size >= back.size {
-          front = encode_leaf(:stored(link_to(split.front, add_page(front))))
-        } else {
-          back = encode_leaf(:stored(link_to(split.back, add_page(back))))
+      while side_to_move(front, back, page.capacity - line.size) is some(side) {
+        match side {
+          :front => front = pack_leaf(:stored(save(split.front, front, add_page)))
+          :back => back = pack_leaf(:stored(save(split.back, back, add_page)))
         }
       }
 
-      front + back + line
+      Packed { nodes: front.nodes + back.nodes + line, depth: max(front.depth, back.depth) }
     }
   }
+}
+
+type Side = front | back
+
+// Which side should move to a page of its own. Moving the shallower one adds nothing to the longest
+// path, and leaves room for more of that path on this page, so it's done even if both would fit.
+fn side_to_move(front: Packed, back: Packed, room: Int) -> Side? {
+  if front.depth < back.depth and front.nodes.size >= min_fill { return :front }
+  if back.depth < front.depth and back.nodes.size >= min_fill { return :back }
+  if front.nodes.size + back.nodes.size <= room { return none }
+  if front.nodes.size >= back.nodes.size { :front } else { :back }
+}
+
+fn pack_leaf(leaf: Leaf) -> Packed {
+  Packed { nodes: encode_leaf(leaf), depth: if leaf is :stored(link) { link.depth } else { 0 } }
 }
 
 fn encode_leaf(leaf: Leaf) -> List<u8> {
   match leaf {
     :empty => [empty_tag]
     :solid => [solid_tag]
-    :stored(link) => encode(link_tag, [Int(link.page), Int(link.height), link.size])
+    :stored(link) =>
+      encode(link_tag, [Int(link.page), Int(link.height), link.size, Int(link.depth)])
   }
 }
 
@@ -93,7 +113,8 @@ fn decode_node(edit input: cursor.Cursor, edit stack: List<Tree>) -> Tree? {
       number = try u32.of(input.signed_varint())
       height = try u32.of(input.signed_varint())
       size = try Size.of(input.signed_varint())
-      Tree.leaf(:stored(Link { page: number, height, size }))
+      depth = try u32.of(input.signed_varint())
+      Tree.leaf(:stored(Link { page: number, height, size, depth }))
     }
     packing.line_tag => {
       a = try Step.of(input.signed_varint())

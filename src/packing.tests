@@ -24,13 +24,13 @@ fn large_tree(seed: u64, reach: Int) -> Tree {
   stamped(model.random_stamps(edit rng, 600, reach, size: reach / 20))
 }
 
-test "a tree comes back from its pages as it was, and they're at least half full" {
+test "a tree comes back from its pages as it was, and none is nearly bare" {
   root = tree.settled(large_tree(each(1, 2), each(1000, plane.max_coordinate)))
   var shelf = Shelf {}
   link = shelf.store(root)
   expect tree.open_all(:leaf(:stored(link)), below => shelf.load(below)) == root
   expect shelf.pages.size >= 5
-  for contents in shelf.pages[..link.page] { expect 2000 <= contents.size <= page.capacity }
+  for contents in shelf.pages[..link.page] { expect 500 <= contents.size <= page.capacity }
 }
 
 test "a small stamp opens few pages, and gives the same tree as if all were open" {
@@ -60,4 +60,12 @@ test "a page with any byte changed, or cut short, doesn't cause a panic" (positi
   index = Int(position) % contents.size
   if byte is some(other) { contents[index] = other } else { contents.truncate(index) }
   _ = shelf.load(link) catch e { expect e == :bad_page(0) }
+}
+
+test "a long path stays on few pages, though large branches hang from it" {
+  var rng = random.new(1), root = Tree.leaf(:empty)
+  side = stamped(model.random_stamps(edit rng, 40, reach: 1000, size: 100))
+  for x in 0..60 { root = join(plane.left_of(at(x, 0), at(x, 1)), root, side) }
+  var shelf = Shelf {}
+  expect shelf.store(root).depth == 2 and shelf.pages.size >= 30
 }

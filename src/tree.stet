@@ -2,8 +2,9 @@
 import ./page
 import ./plane { HalfPlane, Point }
 
-// A branch that's on a page of its own, with enough about it to judge the branches above.
-pub data Link { page: page.Number, height: u32, size: Size }
+// A branch that's on a page of its own, with enough about it to judge the branches above. `depth`
+// is the most pages that are read on the way to one of its leaves.
+pub data Link { page: page.Number, height: u32, size: Size, depth: u32 }
 
 // Only part of a tree is in memory. It ends wherever a page hasn't been opened.
 pub type Leaf = empty | solid | stored(Link)
