@@ -64,3 +64,17 @@ test "a branch that couldn't be improved isn't tried again at once" {
   chain = stamped(row_of_blocks(20))
   expect chain.is_lopsided() and not tree.settled(chain).is_lopsided()
 }
+
+test "a curve too small for the builder to halve is left as it is" {
+  // All the corners between these lines are within a billionth of a unit of the origin.
+  var chain = Tree.leaf(:solid)
+  for i in 0..60 {
+    line = plane.HalfPlane { a: -1000 * i, b: i * i - 1_900_000_000, c: 1 }
+    chain = join(line, chain, :leaf(:empty))
+  }
+
+  var tally = Tally {}
+  root = rebalance(chain, region.world(), edit tally, no_pages)
+  expect tally.discarded > 0 and not root.has_lopsided()
+  expect agree(root, chain, region.world())
+}
