@@ -32,6 +32,7 @@ pub data HalfPlane { a: Step, b: Step, c: Offset } where a != 0 or b != 0
 // edges along one line give equal half-planes.
 pub fn left_of(from: Position, to: Position) -> HalfPlane {
   require from != to
+  claim result.value_at(from.point()) == 0 and result.value_at(to.point()) == 0
 
   divisor = (from.y - to.y).gcd(to.x - from.x)
   a: Step = (from.y - to.y) / divisor
