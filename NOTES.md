@@ -21,3 +21,18 @@ SPEC.md leaves these open. Each has the answer that the program gives today.
 5. A stamp that's killed appears whole or not at all, and one that succeeded is never lost.
 6. Two people who stamp at once both get their stamps, and nobody sees half of one.
 7. Damage to a level's files is reported, and is never taken for ground.
+
+## Other rules
+- A shape's corners may go either way around, repeat, or lie along an edge. A shape with no area, a
+  dent or edges that cross is refused.
+- A ray that starts on a solid point hits there. A hit on a box's top or right edge is reported at
+  that edge, though the point itself is empty.
+- A branch is lopsided when its height is over 6 plus twice the bits in its count of lines. One that
+  has been rebuilt, or couldn't be improved, also has to grow a quarter deeper first.
+- The builder can't halve a curve that's under a billionth of a unit across, so that stays deep.
+- A command waits for as long as another is changing the level. Queries don't wait for each other.
+- A stamp that reaches the journal but not its pages, as on a full disk, succeeds with a warning.
+- A batch with a bad line does nothing. Each stamp in a batch counts as one in `info`.
+- `new` refuses a folder that already has a level, and no other command makes one.
+- A level's file never shrinks. Freed pages are used again before it grows.
+- Damage is reported and not repaired. Only `check` reads every page.
