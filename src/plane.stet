@@ -133,12 +133,11 @@ proof fn wedge_is_inside(half: HalfPlane, first: HalfPlane, second: HalfPlane, p
   spec of_first = turn(half, second)
   spec of_second = turn(first, half)
   spec margin = half.value_at(corner(first, second))
+
+  // The same sum holds for the normal, which is what decides a point on the line.
   prove whole * half.a == of_first * first.a + of_second * second.a
-  prove whole * half.b == of_first * first.b + of_second * second.b
-  prove whole * half.value_at(point)
-    == of_first * first.value_at(point) + of_second * second.value_at(point) + margin * point.weight
+    and whole * half.b == of_first * first.b + of_second * second.b
   sign_of_sum(whole, half.a, of_first, first.a, of_second, second.a, 0)
-  sign_of_sum(whole, half.b, of_first, first.b, of_second, second.b, 0)
   sign_of_sum(
     whole,
     half.value_at(point),

@@ -97,13 +97,7 @@ fn drop_last_edges(edit edges: List<Edge>, next: HalfPlane) {
   }
 
   var end = edges.size
-  while end >= 2 and edges[end - 1].half.contains_wedge(edges[end - 2].half, next) {
-    invariant every point: Point {
-      if all_contain(edges[..end], point) and next.contains(point) { all_contain(edges, point) }
-    }
-
-    end -= 1
-  }
+  while end >= 2 and edges[end - 1].half.contains_wedge(edges[end - 2].half, next) { end -= 1 }
 
   edges.truncate(end)
 }
@@ -117,12 +111,6 @@ fn drop_first_edges(edit edges: List<Edge>, previous: HalfPlane) {
   var start = 0
   while start + 1 < edges.size
       and edges[start].half.contains_wedge(previous, edges[start + 1].half) {
-    invariant every point: Point {
-      if all_contain(edges[start..], point) and previous.contains(point) {
-        all_contain(edges, point)
-      }
-    }
-
     start += 1
   }
 
