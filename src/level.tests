@@ -1,3 +1,4 @@
+import io
 import random
 import system { FakeDisk }
 import ./model { Stamp, at, box }
@@ -76,4 +77,25 @@ test "a check finds a line that misses its cell" {
   level.root = tree.join(line, tree.join(line, :leaf(:solid), :leaf(:empty)), :leaf(:empty))
   expect level.commit() == :in_place
   expect open("level", :reading).check() fails Damage.bad_page(1)
+}
+
+// The first version of the program saved this, with no checksums in its links. It filled these 400
+// posts, and then carved away all but the first 200, which left two pages free.
+const first_format: [u8] = embed "golden/first_format.pages"
+
+test "a level in the first format can be read and stamped" {
+  posts = List.filled_by(400, i => box(3 * i, 0, 3 * i + 2, 10 + i))
+  var stamps = posts + [box(600, -1, 1300, 999, :empty)]
+  io.make_folders("level")
+  io.save("level/pages", first_format)
+  for next in [[], [box(0, 2, 9, 4, :empty)], posts[200..]] {
+    if not next.is_empty() { commit_stamps(next) }
+    stamps.extend(next)
+    var level = open("level", :reading)
+    level.check()
+    for x in 0..1200 {
+      point = at(x, x % 5).point()
+      expect level.is_solid(point) == (model.ground_at(stamps, point) == :solid)
+    }
+  }
 }

@@ -136,6 +136,18 @@ test "damage is reported by every command, and isn't written over" with scenario
   })
 }
 
+test "a page that's an older version of itself is reported" with scenarios {
+  with_cave(() => {
+    before = read_file_bytes("cave/pages") else panic("the level has its file")
+    expect output("carve cave 0,0 100,10") == "" and output("fill cave 20,20 29,29") == ""
+    after = read_file_bytes("cave/pages") else panic("the level has its file")
+    write_file("cave/pages", concat([after[..page.size], before[page.size..]]))
+    for command in ["check cave", "point cave 1,1", "ray cave 0,0 1,1", "carve cave 1,1 2,2"] {
+      expect run_command(command) == refusal(3, "page 1 is damaged")
+    }
+  })
+}
+
 // Posts that stand on the floor and reach far to its right.
 fn posts(from: Int, to: Int) -> Text {
   List

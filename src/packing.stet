@@ -2,6 +2,7 @@
 //
 // A page holds a connected part of the tree. Each node is a tag and then its numbers, as varints. A
 // line comes after its front and its back, so the top of the page's branch is last.
+import crc
 import cursor
 import leb128
 import ./page { Damage }
@@ -10,8 +11,9 @@ import ./tree { Leaf, Link, Split, Tree, join }
 
 const empty_tag: u8 = 0
 const solid_tag: u8 = 1
-const link_tag: u8 = 2
+const old_link_tag: u8 = 2  // a link with no checksum
 const line_tag: u8 = 3
+const link_tag: u8 = 4
 
 // No page but the root's holds less than this.
 const min_fill = page.capacity / 8
@@ -26,8 +28,13 @@ pub fn store<E>(root: Tree, add_page: fn([u8]) -> page.Number fails E) -> Link {
 }
 
 fn save<E>(branch: Tree, top: Packed, add_page: fn([u8]) -> page.Number fails E) -> Link {
-  height = u32(branch.height())
-  Link { page: add_page(top.nodes), height, size: branch.size(), depth: top.depth + 1 }
+  Link {
+    page: add_page(top.nodes),
+    height: u32(branch.height()),
+    size: branch.size(),
+    depth: top.depth + 1,
+    checksum: crc.crc32c(0, top.nodes),
+  }
 }
 
 // Returns the top of the branch, which fits on a page, and saves the rest.
@@ -68,8 +75,11 @@ fn encode_leaf(leaf: Leaf) -> List<u8> {
   match leaf {
     :empty => [empty_tag]
     :solid => [solid_tag]
-    :stored(link) =>
-      encode(link_tag, [Int(link.page), Int(link.height), link.size, Int(link.depth)])
+    :stored(Link { page: number, height, size, depth, checksum }) => if checksum is some(sum) {
+      encode(link_tag, [Int(number), Int(height), size, Int(depth), Int(sum)])
+    } else {
+      encode(old_link_tag, [Int(number), Int(height), size, Int(depth)])
+    }
   }
 }
 
@@ -86,6 +96,13 @@ fn encode(tag: u8, numbers: [Int]) -> List<u8> {
 // The branch on a page, which has to be the one that its link describes. So each link leads to a
 // smaller branch, and links can't form a loop.
 pub fn unpack(link: Link, contents: [u8]) -> Tree {
+  // An older version of a page is refused, unless its checksum happens to be the same.
+  claim if succeeds and link.checksum is some(sum) { sum == crc.crc32c(0, contents) }
+
+  if link.checksum is some(sum) and sum != crc.crc32c(0, contents) {
+    fail Damage.bad_page(link.page)
+  }
+
   branch = decode(contents, link.size) else fail Damage.bad_page(link.page)
   if branch is :leaf(:stored(_)) or branch.height() != link.height or branch.size() != link.size {
     fail Damage.bad_page(link.page)
@@ -106,15 +123,17 @@ fn decode(contents: [u8], max_size: Size) -> Tree? {
 }
 
 fn decode_node(edit input: cursor.Cursor, edit stack: List<Tree>) -> Tree? {
-  match input.u8() {
+  tag = input.u8()
+  match tag {
     packing.empty_tag => Tree.leaf(:empty)
     packing.solid_tag => Tree.leaf(:solid)
-    packing.link_tag => {
+    packing.link_tag | packing.old_link_tag => {
       number = try u32.of(input.signed_varint())
       height = try u32.of(input.signed_varint())
       size = try Size.of(input.signed_varint())
       depth = try u32.of(input.signed_varint())
-      Tree.leaf(:stored(Link { page: number, height, size, depth }))
+      checksum: u32? = if tag == link_tag { try u32.of(input.signed_varint()) } else { none }
+      Tree.leaf(:stored(Link { page: number, height, size, depth, checksum }))
     }
     packing.line_tag => {
       a = try Step.of(input.signed_varint())

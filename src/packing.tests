@@ -50,7 +50,11 @@ test "a page that isn't the branch that its link describes is refused" {
   link = shelf.store(stamped([box(0, 0, 2, 2)]))
   expect shelf.load(Link { ..link, height: 3 }) fails :bad_page(0)
   expect shelf.load(Link { ..link, size: 5 }) fails :bad_page(0)
-  expect unpack(link, encode_leaf(:stored(link))) fails :bad_page(0)
+  expect unpack(Link { ..link, checksum: none }, encode_leaf(:stored(link))) fails :bad_page(0)
+
+  // This branch has the same height and size.
+  other = shelf.store(stamped([box(5, 5, 7, 7)]))
+  expect unpack(link, shelf.pages[other.page]) fails :bad_page(0)
 }
 
 test "a page with any byte changed, or cut short, doesn't cause a panic" (position: u8, byte: u8?) {
@@ -59,7 +63,9 @@ test "a page with any byte changed, or cut short, doesn't cause a panic" (positi
   edit contents = shelf.pages[0]
   index = Int(position) % contents.size
   if byte is some(other) { contents[index] = other } else { contents.truncate(index) }
-  _ = shelf.load(link) catch e { expect e == :bad_page(0) }
+
+  // With no checksum to stop them, the bytes get as far as the decoder.
+  _ = shelf.load(Link { ..link, checksum: none }) catch e { expect e == :bad_page(0) }
 }
 
 test "a long path stays on few pages, though large branches hang from it" {

@@ -4,7 +4,10 @@ import ./plane { HalfPlane, Point }
 
 // A branch that's on a page of its own, with enough about it to judge the branches above. `depth`
 // is the most pages that are read on the way to one of its leaves.
-pub data Link { page: page.Number, height: u32, size: Size, depth: u32 }
+//
+// `checksum` is that of the page's contents, and tells them from whatever the page held before.
+// Only links that the first version of the program saved have none.
+pub data Link { page: page.Number, height: u32, size: Size, depth: u32, checksum: u32? = none }
 
 // Only part of a tree is in memory. It ends wherever a page hasn't been opened.
 pub type Leaf = empty | solid | stored(Link)
