@@ -52,6 +52,10 @@ pub fn open(folder: Path, access: Access) -> PageFile {
   PageFile { folder, lock, file, journal }
 }
 
+pub fn PageFile.page_count(self) -> Size {
+  @journal.old_page_count + @journal.images.count((number, _) => number >= @journal.old_page_count)
+}
+
 pub fn PageFile.read(self, number: Number, kind: Kind) -> List<u8> {
   if @journal.images.get(number) is some(image) { return page.unseal(number, kind, image) }
   image = @file.read_exact(Int(number) * page.size, page.size) else fail Damage.missing_page(number)

@@ -62,17 +62,25 @@ pub fn Level.stamp(take self, shape: Shape, ground: Ground) -> Level {
 
 // Saves all the stamps since the level was opened, as one change.
 pub fn Level.commit(take self) -> Saved {
+  if @root is :leaf(:stored(_)) { return :in_place }  // Nothing has been stamped.
   var replaced = List<page.Number>()
   if @record.root is some(link) { @list_pages(link, Set.of(@root.links()), edit replaced) }
+
+  // The root stays on its page, so that an older header can't find the root that it once had.
+  root_page = replaced.pop()
 
   // Freeing comes first, so that the changed branches go back on the pages that they came from.
   var pages = take @pager
   for number in reverse replaced { pages.free(number) }
-  root = packing.store(@root, contents => pages.add(contents))
+  top = packing.pack(@root, contents => pages.add(contents))
+  root = packing.save(@root, top, contents => {
+    if root_page is some(number) { pages.put(number, contents) } else { pages.add(contents) }
+  })
+
   pages.commit(bytes.encode(Record { ..@record, root }))
 }
 
-// Lists the pages of a stored branch, apart from the branches in `skipped`.
+// Lists the pages of a stored branch, with its top last, apart from the branches in `skipped`.
 fn Level.list_pages(self, link: Link, skipped: Set<Link>, edit numbers: List<page.Number>) {
   if skipped.has(link) { return }
   for below in load(@pager, link).links() { @list_pages(below, skipped, edit numbers) }
@@ -103,6 +111,9 @@ fn first_hit_in(branch: Tree, beam: Ray, span: Span, pages: Pager, edit cache: C
 
 // A line for each fact, as a name and a number.
 pub fn Level.info(self) -> Text {
+  // Only the root's page can show that the header is out of date.
+  if @record.root is some(link) { _ = load(@pager, link) }
+
   """
     stamps {@record.stamps}
     lines {@root.size()}

@@ -70,6 +70,14 @@ test "a stamp that isn't committed leaves no trace" {
   expect Fs.files["level/pages"] == before
 }
 
+test "a commit with no stamps changes nothing" {
+  create("level")
+  commit_stamps([box(0, 0, 2, 2)])
+  before = Fs.files["level/pages"]
+  commit_stamps([])
+  expect Fs.files["level/pages"] == before
+}
+
 test "a check finds a line that misses its cell" {
   create("level")
   line = plane.left_of(at(0, 0), at(1, 0))

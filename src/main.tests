@@ -136,15 +136,44 @@ test "damage is reported by every command, and isn't written over" with scenario
   })
 }
 
+fn cave_pages() -> List<u8> {
+  read_file_bytes("cave/pages") else panic("the level has its file")
+}
+
+// Puts back one page of an earlier copy of the file.
+fn restore_page(number: Int, earlier: [u8]) {
+  var pages = cave_pages()
+  start = number * page.size
+  pages[start..start + page.size].copy_from(earlier[start..start + page.size])
+  write_file("cave/pages", pages)
+}
+
+fn expect_damage(message: Str) {
+  damaged = cave_pages()
+  for command in ["check cave", "info cave", "point cave 1,1", "ray cave 0,0 1,1"] {
+    expect run_command(command) == refusal(3, message)
+  }
+
+  expect run_command("carve cave 1,1 2,2") == refusal(3, message) and cave_pages() == damaged
+}
+
 test "a page that's an older version of itself is reported" with scenarios {
+  number = each(0, 1)
   with_cave(() => {
-    before = read_file_bytes("cave/pages") else panic("the level has its file")
+    earlier = cave_pages()
     expect output("carve cave 0,0 100,10") == "" and output("fill cave 20,20 29,29") == ""
-    after = read_file_bytes("cave/pages") else panic("the level has its file")
-    write_file("cave/pages", concat([after[..page.size], before[page.size..]]))
-    for command in ["check cave", "point cave 1,1", "ray cave 0,0 1,1", "carve cave 1,1 2,2"] {
-      expect run_command(command) == refusal(3, "page 1 is damaged")
-    }
+    restore_page(number, earlier)
+    expect_damage("page 1 is damaged")
+  })
+}
+
+test "the header of a new level can't hide the stamps that came after it" with scenarios {
+  scenarios.run(main, autostart: false, () => {
+    expect output("new cave") == ""
+    earlier = cave_pages()
+    expect output("fill cave 0,0 9,9") == ""
+    restore_page(0, earlier)
+    expect_damage("a page is unaccounted for, or is used twice")
   })
 }
 
@@ -161,6 +190,16 @@ fn with_large_cave(scene: fn()) {
     expect output("batch cave", posts(0, 400)) == ""
     expect not output("info cave").contains("\npages 2\n")
     scene()
+  })
+}
+
+test "an older header is reported, though the pages below its root have only been freed"
+    with scenarios {
+  with_large_cave(() => {
+    earlier = cave_pages()
+    expect output("carve cave -9,-9 9999,999") == ""
+    restore_page(0, earlier)
+    expect_damage("page 1 is damaged")
   })
 }
 

@@ -19,15 +19,10 @@ const link_tag: u8 = 4
 const min_fill = page.capacity / 8
 
 // The top of a branch, and the most pages that are read below it.
-data Packed { nodes: List<u8>, depth: u32 }
+pub type Packed { nodes: List<u8>, depth: u32 }
 
 // `add_page` saves a page's contents, and returns its number.
-pub fn store<E>(root: Tree, add_page: fn([u8]) -> page.Number fails E) -> Link {
-  if root is :leaf(:stored(link)) { return link }
-  save(root, pack(root, add_page), add_page)
-}
-
-fn save<E>(branch: Tree, top: Packed, add_page: fn([u8]) -> page.Number fails E) -> Link {
+pub fn save<E>(branch: Tree, top: Packed, add_page: fn([u8]) -> page.Number fails E) -> Link {
   Link {
     page: add_page(top.nodes),
     height: u32(branch.height()),
@@ -38,7 +33,7 @@ fn save<E>(branch: Tree, top: Packed, add_page: fn([u8]) -> page.Number fails E)
 }
 
 // Returns the top of the branch, which fits on a page, and saves the rest.
-fn pack<E>(branch: Tree, add_page: fn([u8]) -> page.Number fails E) -> Packed {
+pub fn pack<E>(branch: Tree, add_page: fn([u8]) -> page.Number fails E) -> Packed {
   match branch {
     :leaf(leaf) => pack_leaf(leaf)
     :split(split) => {

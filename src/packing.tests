@@ -7,11 +7,14 @@ import ./stamping
 // Pages in memory, numbered from 0.
 data Shelf { pages: List<List<u8>> = [], reads: Int = 0 }
 
+fn Shelf.add(edit self, contents: [u8]) -> page.Number {
+  @pages.push(contents)
+  u32(@pages.size - 1)
+}
+
 fn Shelf.store(edit self, root: Tree) -> Link {
-  store(root, contents => {
-    @pages.push(contents)
-    u32(@pages.size - 1)
-  })
+  top = pack(root, contents => @add(contents))
+  save(root, top, contents => @add(contents))
 }
 
 fn Shelf.load(edit self, link: Link) -> Tree {

@@ -28,6 +28,10 @@ pub fn open(folder: Path, access: Access) -> Pager {
   file = journal.open(folder, access)
   header =
     bytes.try_decode<Header>(file.read(header_page, :header)) else fail Damage.bad_page(header_page)
+
+  // The file has been cut short, or else it has grown since this header was written.
+  if file.page_count() < header.page_count { fail Damage.missing_page(u32(file.page_count())) }
+  if file.page_count() > header.page_count { fail Damage.miscounted_pages }
   Pager { file, header }
 }
 
@@ -38,8 +42,10 @@ pub fn Pager.free_count(self) -> Number { @header.free_count }
 pub fn Pager.read(self, number: Number) -> List<u8> { @file.read(number, :nodes) }
 
 // Puts the contents on the page that was freed last. The file only grows if there's none.
-pub fn Pager.add(edit self, contents: [u8]) -> Number {
-  number = @allocate()
+pub fn Pager.add(edit self, contents: [u8]) -> Number { @put(@allocate(), contents) }
+
+// Replaces the contents of a page that's in use, and returns its number.
+pub fn Pager.put(edit self, number: Number, contents: [u8]) -> Number {
   @file.write(number, :nodes, contents)
   number
 }
