@@ -132,6 +132,7 @@ pub fn Level.check(self) {
   var used = List<page.Number>()
   @check_branch(@root, region.world(), 0, edit used)
   @pager.check(used)
+  @pager.check_free_list()
 }
 
 // The branch is on page `number`. Rebuilding relies on each of its lines crossing its cell.

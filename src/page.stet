@@ -15,7 +15,12 @@ pub type Number = u32
 pub type Kind = header | free_list | nodes
 
 // What's wrong with a level's files.
-pub type Damage = bad_page(Number) | missing_page(Number) | miscounted_pages | bad_journal
+pub type Damage =
+  | bad_page(Number)
+  | missing_page(Number)
+  | miscounted_pages
+  | bad_free_list
+  | bad_journal
 
 pub Damage is Shown {
   fn text(self) -> LogLine {
@@ -23,6 +28,7 @@ pub Damage is Shown {
       :bad_page(number) => "page {number} is damaged"
       :missing_page(number) => "page {number} is missing"
       :miscounted_pages => "a page is unaccounted for, or is used twice"
+      :bad_free_list => "the list of free pages is damaged"
       :bad_journal => "the journal is damaged"
     }
   }

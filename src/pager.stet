@@ -3,6 +3,7 @@
 // Page 0 is the header. The free pages are listed in a chain of pages that are themselves free:
 // each holds the number of the next, or 0, and then the numbers of others.
 import bytes { Bytes }
+import crc
 import ./journal { Access, PageFile, Saved }
 import ./page { Damage, Number }
 
@@ -13,7 +14,8 @@ data Header {
   page_count: Number = 1,
   free_count: Number = 0,
   free_list: Number = 0,
-  record: List<u8> = [],  // what the caller needs in order to find the rest
+  record: List<u8> = [],       // what the caller needs in order to find the rest
+  free_checksum: u32? = none,  // of the whole chain, unless the program's first version saved it
 }
 
 Header is Bytes { is_saved = true }
@@ -32,7 +34,11 @@ pub fn open(folder: Path, access: Access) -> Pager {
   // The file has been cut short, or else it has grown since this header was written.
   if file.page_count() < header.page_count { fail Damage.missing_page(u32(file.page_count())) }
   if file.page_count() > header.page_count { fail Damage.miscounted_pages }
-  Pager { file, header }
+  pager = Pager { file, header }
+
+  // An older version of the chain would hand out pages that are in use.
+  if access == :writing { pager.check_free_list() }
+  pager
 }
 
 pub fn Pager.record(self) -> [u8] { @header.record }
@@ -89,9 +95,32 @@ fn Pager.read_free_list(self, number: Number) -> List<u8> {
   list
 }
 
+// Passes each page of the chain to `visit`, with its contents.
+fn Pager.each_free_list<E>(self, visit: fn(Number, [u8]) fails E) {
+  var next = @header.free_list, seen = Set<Number>()
+  while next != 0 {
+    @mark(next, edit seen)  // A damaged chain could be a loop.
+    list = @read_free_list(next)
+    visit(next, list)
+    next = list.load_le32(0)
+  }
+}
+
+fn Pager.free_checksum(self) -> u32 {
+  var sum: u32 = 0
+  @each_free_list((_, list) => { sum = crc.crc32c(sum, list) })
+  sum
+}
+
+// Fails unless the chain is the one that the header was saved with.
+pub fn Pager.check_free_list(self) {
+  if @header.free_checksum is some(sum) and sum != @free_checksum() { fail Damage.bad_free_list }
+}
+
 pub fn Pager.commit(take self, record: [u8]) -> Saved {
+  header = Header { ..@header, record, free_checksum: @free_checksum() }
   var file = take @file
-  file.write(header_page, :header, bytes.encode(Header { ..@header, record }))
+  file.write(header_page, :header, bytes.encode(header))
   file.commit()
 }
 
@@ -101,13 +130,10 @@ pub fn Pager.check(self, used: [Number]) {
   @mark(header_page, edit seen)
   for number in used { @mark(number, edit seen) }
 
-  var next = @header.free_list
-  while next != 0 {
-    @mark(next, edit seen)
-    list = @read_free_list(next)
+  @each_free_list((number, list) => {
+    @mark(number, edit seen)
     for at in number_size..list.size by number_size { @mark(list.load_le32(at), edit seen) }
-    next = list.load_le32(0)
-  }
+  })
 
   if seen.size != @header.page_count or seen.size != 1 + used.size + @header.free_count {
     fail Damage.miscounted_pages

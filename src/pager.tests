@@ -59,3 +59,25 @@ test "a page that's lost or used twice is found" {
   pager.free(second)
   expect pager.check([second]) fails Damage.miscounted_pages
 }
+
+test "an older list of free pages is refused before it can hand out a page that's in use" {
+  var pager = open_new()
+  for _ in 0..3 { _ = pager.add("a") }
+  for number in 1..=2 { pager.free(u32(number)) }
+  pager = reopened(pager)
+  earlier = Fs.files["level/pages"]
+
+  // The list on page 1 stays the same size, but has page 3 in place of page 2.
+  expect pager.add("b") == 2
+  pager.free(3)
+  expect pager.commit("next") == :in_place
+  Fs.files["level/pages"][page.size..2 * page.size].copy_from(earlier[page.size..2 * page.size])
+  expect open("level", :writing) fails Damage.bad_free_list
+}
+
+test "a chain of free pages that loops is refused" {
+  var pager = open_new()
+  pager.free(pager.add("a"))
+  pager.file.write(1, :free_list, u32(1).le_bytes())
+  expect pager.free_checksum() fails Damage.miscounted_pages
+}
