@@ -58,6 +58,11 @@ pub fn PageFile.page_count(self) -> Size {
 
 pub fn PageFile.read(self, number: Number, kind: Kind) -> List<u8> {
   if @journal.images.get(number) is some(image) { return page.unseal(number, kind, image) }
+  @read_in_place(number, kind)
+}
+
+// What the file itself has, whether or not the journal has something else.
+pub fn PageFile.read_in_place(self, number: Number, kind: Kind) -> List<u8> {
   image = @file.read_exact(Int(number) * page.size, page.size) else fail Damage.missing_page(number)
   page.unseal(number, kind, image)
 }

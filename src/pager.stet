@@ -16,6 +16,7 @@ data Header {
   free_list: Number = 0,
   record: List<u8> = [],       // what the caller needs in order to find the rest
   free_checksum: u32? = none,  // of the whole chain, unless the program's first version saved it
+  commits: Size = 0,
 }
 
 Header is Bytes { is_saved = true }
@@ -30,6 +31,13 @@ pub fn open(folder: Path, access: Access) -> Pager {
   file = journal.open(folder, access)
   header =
     bytes.try_decode<Header>(file.read(header_page, :header)) else fail Damage.bad_page(header_page)
+
+  // A journal that's older than the file would undo the changes since. The file's own header may be
+  // torn, which is what the journal is there for.
+  in_place = file.read_in_place(header_page, :header) catch Damage(_) { List<u8>() }
+  if bytes.try_decode<Header>(in_place) is some(other) and other.commits > header.commits {
+    fail Damage.bad_journal
+  }
 
   // The file has been cut short, or else it has grown since this header was written.
   if file.page_count() < header.page_count { fail Damage.missing_page(u32(file.page_count())) }
@@ -118,7 +126,13 @@ pub fn Pager.check_free_list(self) {
 }
 
 pub fn Pager.commit(take self, record: [u8]) -> Saved {
-  header = Header { ..@header, record, free_checksum: @free_checksum() }
+  header = Header {
+    ..@header,
+    record,
+    free_checksum: @free_checksum(),
+    commits: @header.commits + 1,
+  }
+
   var file = take @file
   file.write(header_page, :header, bytes.encode(header))
   file.commit()

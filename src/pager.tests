@@ -81,3 +81,16 @@ test "a chain of free pages that loops is refused" {
   pager.file.write(1, :free_list, u32(1).le_bytes())
   expect pager.free_checksum() fails Damage.miscounted_pages
 }
+
+test "a journal that's older than the file is refused" {
+  var pager = open_new()
+  _ = pager.add("a")
+  Fs.free_bytes = 2 * page.size + 500  // That's room for the journal, but not for the new page too.
+  expect pager.commit("next") is :in_journal(_)
+  earlier = Fs.files["level/journal"]
+
+  Fs.free_bytes = 1 << 20
+  _ = reopened(open("level", :writing))
+  Fs.files["level/journal"] = earlier
+  expect open("level", each(Access.all)) fails Damage.bad_journal
+}
