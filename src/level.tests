@@ -107,3 +107,91 @@ test "a level in the first format can be read and stamped" {
     }
   }
 }
+
+// The file after each of several stamps, which change, free and add pages. The third only shortens
+// a post, which a branch's height and size needn't show.
+data Version { stamps: List<Stamp>, pages: List<u8> }
+
+fn post(i: Int, top: Int) -> Stamp { box(4 * i, 0, 4 * i + 2, top) }
+
+fn history() -> List<Version> {
+  groups = [
+    List.filled_by(400, i => post(i, 10 + i)),
+    [box(1000, -9, 9999, 999, :empty)],
+    [Stamp { ..post(20, 30), ground: :empty }, post(20, 4)],
+    [box(-9, 3, 9999, 6, :empty)],
+    [box(-9, -9, 500, 999, :empty)],
+    List.filled_by(200, i => post(i, 5)),
+  ]
+
+  create("level")
+  var versions: List<Version> = [Version { stamps: [], pages: Fs.files["level/pages"] }]
+  var stamps = List<Stamp>()
+  for group in groups {
+    commit_stamps(group)
+    stamps.extend(group)
+    versions.push(Version { stamps, pages: Fs.files["level/pages"] })
+  }
+
+  versions
+}
+
+fn probes() -> List<Point> { List.filled_by(80, i => at(20 * i, 5).point()) }
+
+// Each answer has to be right or refused, and none may be refused if the level passes its check.
+fn expect_right_or_refused(stamps: [Stamp]) {
+  var level = open("level", :reading) catch Damage(_) { return }
+  is_sound = {
+    level.check()
+    true
+  } catch Damage(_) {
+    false
+  }
+
+  for point in probes() {
+    is_solid = level.is_solid(point) catch Damage(_) {
+      expect not is_sound
+      continue
+    }
+
+    expect is_solid == (model.ground_at(stamps, point) == :solid)
+  }
+}
+
+test "no older version of any page is taken for ground, even by a stamp" {
+  set_time_limit(120s)
+  versions = history()
+  extra = List.filled_by(60, i => post(5 * i, 7))
+  for index, now in versions {
+    for number, image in now.pages.chunks(page.size).list() {
+      var older = versions[..index].filter_map(one => one.pages.chunks(page.size).get(number))
+      older.dedup()
+      for stale in older.filter(other => other != image) {
+        start = number * page.size
+        damaged = concat([now.pages[..start], stale, now.pages[start + page.size..]])
+        Fs.files["level/pages"] = damaged
+        expect_right_or_refused(now.stamps)
+        commit_stamps(extra) catch Damage(_) {
+          expect Fs.files["level/pages"] == damaged
+          continue
+        }
+
+        expect_right_or_refused(now.stamps + extra)
+      }
+    }
+  }
+}
+
+test "a copy that's taken during a stamp never mixes the ground before and after it" {
+  set_time_limit(120s)
+  versions = history()
+  for index in 1..versions.size {
+    (before, after) = (versions[index - 1], versions[index])
+    for cut in page.size..=before.pages.size by page.size {
+      Fs.files["level/pages"] = concat([before.pages[..cut], after.pages[cut..]])
+      expect_right_or_refused(before.stamps)
+      Fs.files["level/pages"] = concat([after.pages[..cut], before.pages[cut..]])
+      expect_right_or_refused(after.stamps)
+    }
+  }
+}
