@@ -11,7 +11,7 @@ import ./rebuild { Tally }
 import ./region { Region }
 import ./shape { Shape }
 import ./stamping
-import ./tree { Ground, Link, Tree }
+import ./tree { Atlas, Ground, Link, Tree }
 
 const max_cached_pages = 1024
 
@@ -51,6 +51,14 @@ fn load_cached(pages: Pager, link: Link, edit cache: Cache) -> Frozen<Tree> {
 
 // It takes the level, so that one whose stamp failed partway can't be committed.
 pub fn Level.stamp(take self, shape: Shape, ground: Ground) -> Level {
+  // The points that the shape covers get its ground, and no other point changes.
+  claim every atlas: Atlas, point: Point {
+    if succeeds and atlas.matches_reads() and point.is_in_range() {
+      atlas.ground(result.root, point)
+        == if shape.covers(point) { ground } else { atlas.ground(@root, point) }
+    }
+  }
+
   Level { pager: pages, record, root, cache } = take self
   var rebuilds = record.rebuilds
   opened = stamping.open_under(root, shape.region, link => load(pages, link))

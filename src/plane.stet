@@ -25,6 +25,12 @@ pub data Point { x: Scaled, y: Scaled, weight: Weight }
 
 pub fn Position.point(self) -> Point { Point { x: @x, y: @y, weight: 1 } }
 
+// Whether the point is within the range of a stamp's corners.
+pub spec fn Point.is_in_range(self) -> Bool {
+  limit = max_coordinate * @weight
+  -limit <= @x <= limit and -limit <= @y <= limit
+}
+
 // One side of the line ax + by + c = 0: the side that its normal, (a, b), points to.
 pub data HalfPlane { a: Step, b: Step, c: Offset } where a != 0 or b != 0
 

@@ -3,7 +3,7 @@ import ./builder
 import ./outline
 import ./plane { Point }
 import ./region { Region }
-import ./tree { Link, Tree, join }
+import ./tree { Atlas, Link, Tree, join }
 
 // How many rebuilt branches were kept, and how many weren't.
 pub data Tally { kept: Size = 0, discarded: Size = 0 }
@@ -15,6 +15,13 @@ pub fn rebalance<E>(
   edit tally: Tally,
   load: fn(Link) -> Tree fails E,
 ) -> Tree {
+  // Rebuilding never changes the ground.
+  claim every atlas: Atlas, point: Point {
+    if succeeds and atlas.matches_reads() and cell.contains(point) {
+      atlas.ground(result, point) == atlas.ground(branch, point)
+    }
+  }
+
   if not branch.has_lopsided() { return branch }
   :split(split) = take branch else panic("a leaf isn't lopsided")
   (line, settled_height) = (split.line, split.settled_height)

@@ -2,7 +2,7 @@
 import ./plane { HalfPlane, Point }
 import ./region { Region }
 import ./shape { Shape }
-import ./tree { Ground, Link, Tree, join }
+import ./tree { Atlas, Ground, Link, Tree, join }
 
 // A piece with more edges of its own is halved first, so that it doesn't make a long chain.
 const max_chain = 12
@@ -10,9 +10,15 @@ const max_chain = 12
 // Opens the pages that an edge of the shape runs through, which has to be done before it's stamped.
 // Those that it misses or wholly covers aren't read.
 pub fn open_under<E>(take branch: Tree, piece: Region, load: fn(Link) -> Tree fails E) -> Tree {
+  claim every atlas: Atlas, point: Point {
+    if succeeds and atlas.matches_reads() {
+      atlas.ground(result, point) == atlas.ground(branch, point)
+    }
+  }
+
   if piece.fills_cell() { return branch }
   match take branch {
-    :leaf(:stored(link)) => open_under(load(link), piece, load)
+    :leaf(:stored(link)) => open_under(tree.follow(link, load), piece, load)
     :leaf(leaf) => :leaf(leaf)
     :split(split) => {
       (line, settled_height) = (split.line, split.settled_height)

@@ -75,6 +75,36 @@ pub spec fn Tree.at(self, point: Point) -> Leaf {
   }
 }
 
+// What a tree means beyond its links: for each, the whole branch that's stored below it.
+pub spec data Atlas { branches: SpecMap<Link, Tree> }
+
+pub spec fn Atlas.resolve(self, leaf: Leaf, point: Point) -> Leaf {
+  if leaf is :stored(link) and @branches.get(link) is some(branch) {
+    branch.at(point)
+  } else {
+    leaf
+  }
+}
+
+// The ground at a point, whether or not its page is open.
+pub spec fn Atlas.ground(self, branch: Tree, point: Point) -> Leaf {
+  @resolve(branch.at(point), point)
+}
+
+// Whether the link stands for the same ground as this branch.
+pub spec fn Atlas.leads_to(self, link: Link, branch: Tree) -> Bool {
+  every point: Point { @ground(branch, point) == @resolve(:stored(link), point) }
+}
+
+// What the claims about stored ground assume: that each page which has been opened gave the branch
+// that its link stands for.
+pub spec fn Atlas.matches_reads(self) -> Bool {
+  every follow(link, _) returned branch { @leads_to(link, branch) }
+}
+
+// Every page is opened through this, so that claims can name what it gave.
+pub fn follow<E>(link: Link, load: fn(Link) -> Tree fails E) -> Tree { load(link) }
+
 pub fn Tree.locate(self, point: Point) -> Leaf {
   claim result == @at(point)
 
@@ -132,8 +162,14 @@ pub fn Tree.links(self) -> List<Link> {
 
 // Replaces every link with the branch that it stands for.
 pub fn open_all<E>(take branch: Tree, load: fn(Link) -> Tree fails E) -> Tree {
+  claim every atlas: Atlas, point: Point {
+    if succeeds and atlas.matches_reads() {
+      atlas.ground(result, point) == atlas.ground(branch, point)
+    }
+  }
+
   match take branch {
-    :leaf(:stored(link)) => open_all(load(link), load)
+    :leaf(:stored(link)) => open_all(follow(link, load), load)
     :leaf(leaf) => :leaf(leaf)
     :split(split) => {
       Split { line, settled_height, front, back, .. } = take split
