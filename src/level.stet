@@ -59,6 +59,10 @@ pub fn Level.stamp(take self, shape: Shape, ground: Ground) -> Level {
     }
   }
 
+  claim if succeeds and tree.heights_match_reads() {
+    any stamping.stamp(_, _, _) returned stamped { result.root.is_same_or_shallower(stamped) }
+  }
+
   Level { pager: pages, record, root, cache } = take self
   var rebuilds = record.rebuilds
   opened = stamping.open_under(root, shape.region, link => load(pages, link))

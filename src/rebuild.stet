@@ -22,6 +22,10 @@ pub fn rebalance<E>(
     }
   }
 
+  // A rebuilt branch is kept only if it's shallower, and nothing is rebuilt without need.
+  claim if succeeds and tree.heights_match_reads() { result.is_same_or_shallower(branch) }
+  claim if not branch.has_lopsided() { succeeds and result == branch }
+
   if not branch.has_lopsided() { return branch }
   :split(split) = take branch else panic("a leaf isn't lopsided")
   (line, settled_height) = (split.line, split.settled_height)

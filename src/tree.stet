@@ -27,7 +27,11 @@ pub type Split {
   has_lopsided: Bool,
 }
   claim @height == 1 + max(@front.height(), @back.height())
-  claim @size == 1 + @front.size() + @back.size()
+  claim @size == 1 + @front.size() + @back.size() and @height > 0 and @size > 0
+  claim @has_lopsided
+    == (is_too_deep(@height, @size, @settled_height)
+      or @front.has_lopsided()
+      or @back.has_lopsided())
 
   // No line has the same leaf on both sides, so a branch that's all one ground is a single leaf.
   claim not are_same_leaf(@front, @back)
@@ -53,7 +57,7 @@ pub fn Tree.size(self) -> Int {
 // Whether the branch is far deeper than its size calls for. One that was as shallow as the builder
 // could make it has to grow by a quarter before it's tried again.
 fn is_too_deep(height: Int, size: Int, settled_height: u32) -> Bool {
-  height > 2 * size.bit_width() + 6 and 4 * height > 5 * Int(settled_height)
+  height > 2 * size.bit_width() + 6 and 4 * i128(height) > 5 * Int(settled_height)
 }
 
 pub fn Tree.is_lopsided(self) -> Bool {
@@ -105,6 +109,37 @@ pub spec fn Atlas.matches_reads(self) -> Bool {
 // Every page is opened through this, so that claims can name what it gave.
 pub fn follow<E>(link: Link, load: fn(Link) -> Tree fails E) -> Tree { load(link) }
 
+// Whether each page that has been opened was as tall as its link says, which `unpack` checks.
+pub spec fn heights_match_reads() -> Bool {
+  every follow(link, _) returned branch { branch.height() == link.height }
+}
+
+// Whether the lines are those of `before`, except in branches that have become shallower. A link
+// may have been opened.
+pub spec fn Tree.is_same_or_shallower(self, before: Tree) -> Bool {
+  if @height() != before.height() { return @height() < before.height() }
+  match before {
+    :leaf(:stored(_)) => true
+    :leaf(:empty | :solid) => self == before
+    :split(was) => self is :split(now)
+      and now.line == was.line
+      and now.front.is_same_or_shallower(was.front)
+      and now.back.is_same_or_shallower(was.back)
+  }
+}
+
+pub proof fn is_same_as_itself(branch: Tree) {
+  about branch.is_same_or_shallower(branch)
+  claim branch.is_same_or_shallower(branch)
+}
+
+pub proof fn stays_same_or_shallower(first: Tree, second: Tree, third: Tree) {
+  about second.is_same_or_shallower(first), third.is_same_or_shallower(second)
+  claim if second.is_same_or_shallower(first) and third.is_same_or_shallower(second) {
+    third.is_same_or_shallower(first)
+  }
+}
+
 pub fn Tree.locate(self, point: Point) -> Leaf {
   claim result == @at(point)
 
@@ -139,7 +174,7 @@ pub fn join(line: HalfPlane, take front: Tree, take back: Tree, settled_height: 
 
 // Notes that the branch is as shallow as the builder can make it.
 pub fn settled(take branch: Tree) -> Tree {
-  claim result.height() == (old branch).height()
+  claim result.height() == (old branch).height() and result.is_same_or_shallower(branch)
   claim every point: Point { result.at(point) == (old branch).at(point) }
 
   match take branch {
@@ -167,6 +202,8 @@ pub fn open_all<E>(take branch: Tree, load: fn(Link) -> Tree fails E) -> Tree {
       atlas.ground(result, point) == atlas.ground(branch, point)
     }
   }
+
+  claim if succeeds and heights_match_reads() { result.is_same_or_shallower(branch) }
 
   match take branch {
     :leaf(:stored(link)) => open_all(follow(link, load), load)
