@@ -34,6 +34,10 @@ pub type Level {
 pub fn create(folder: Path) { pager.create(folder, bytes.encode(Record {})) }
 
 pub fn open(folder: Path, access: Access) -> Level {
+  claim every atlas: Atlas {
+    if succeeds { is_fresh(result.cache, atlas) }
+  }
+
   pages = pager.open(folder, access)
   record = bytes.try_decode<Record>(pages.record()) else fail Damage.bad_page(0)
   root = Tree.leaf(if record.root is some(link) { :stored(link) } else { :empty })
@@ -42,9 +46,21 @@ pub fn open(folder: Path, access: Access) -> Level {
 
 fn load(pages: Pager, link: Link) -> Tree { packing.unpack(link, pages.read(link.page)) }
 
+// Whether each branch in the cache is the one that its link stands for.
+spec fn is_fresh(cache: Cache, atlas: Atlas) -> Bool {
+  lru.is_well_formed(cache)
+    and every entry in cache.entries { atlas.leads_to(entry.key, entry.value) }
+}
+
 fn load_cached(pages: Pager, link: Link, edit cache: Cache) -> Frozen<Tree> {
-  if cache.get(link) is some(branch) { return branch }
-  branch = Frozen.of(load(pages, link))
+  claim every atlas: Atlas {
+    if succeeds and atlas.matches_reads() and is_fresh(old cache, atlas) {
+      atlas.leads_to(link, result) and is_fresh(cache, atlas)
+    }
+  }
+
+  if cache.find_index(link) is some(index) { return cache.value(index) }
+  branch = Frozen.of(tree.follow(link, below => load(pages, below)))
   _ = cache.put(link, branch, 1)
   branch
 }
@@ -62,6 +78,8 @@ pub fn Level.stamp(take self, shape: Shape, ground: Ground) -> Level {
   claim if succeeds and tree.heights_match_reads() {
     any stamping.stamp(_, _, _) returned stamped { result.root.is_same_or_shallower(stamped) }
   }
+
+  claim if succeeds { identical(result.cache, @cache) }
 
   Level { pager: pages, record, root, cache } = take self
   var rebuilds = record.rebuilds
@@ -100,8 +118,25 @@ fn Level.list_pages(self, link: Link, skipped: Set<Link>, edit numbers: List<pag
 }
 
 pub fn Level.is_solid(edit self, point: Point) -> Bool {
+  claim @root == old @root
+  claim every atlas: Atlas {
+    if succeeds and atlas.matches_reads() and is_fresh(old @cache, atlas) {
+      atlas.ground(@root, point) == (if result { :solid } else { :empty })
+        and is_fresh(@cache, atlas)
+    }
+  }
+
   var leaf = @root.locate(point)
-  while leaf is :stored(link) { leaf = load_cached(@pager, link, edit @cache).locate(point) }
+  while leaf is :stored(link) {
+    invariant every atlas: Atlas {
+      if atlas.matches_reads() and is_fresh(old @cache, atlas) {
+        atlas.resolve(leaf, point) == atlas.ground(@root, point) and is_fresh(@cache, atlas)
+      }
+    }
+
+    leaf = load_cached(@pager, link, edit @cache).locate(point)
+  }
+
   leaf == :solid
 }
 
