@@ -6,7 +6,7 @@ import ./packing
 import ./page { Damage }
 import ./pager { Pager }
 import ./plane { Point }
-import ./ray { Ray, Span }
+import ./ray { Ray, Span, Time }
 import ./rebuild { Tally }
 import ./region { Region }
 import ./shape { Shape }
@@ -142,16 +142,50 @@ pub fn Level.is_solid(edit self, point: Point) -> Bool {
 
 // Where the ray's solid points begin, if it has any.
 pub fn Level.first_hit(edit self, beam: Ray) -> Point? {
-  first_hit_in(@root, beam, ray.whole, @pager, edit @cache)
+  claim @root == old @root
+  claim every atlas: Atlas {
+    if succeeds and atlas.matches_reads() and is_fresh(old @cache, atlas) {
+      is_fresh(@cache, atlas)
+        and if result is some(point) {
+          any hit: Span {
+            beam.is_first_solid(hit, ray.whole, @root, atlas) and beam.is_at(hit.from.time, point)
+          }
+        } else {
+          beam.is_first_solid(none, ray.whole, @root, atlas)
+        }
+    }
+  }
+
+  hit = try first_solid(@root, beam, ray.whole, @pager, edit @cache)
+  beam.point_at(hit.from.time)
 }
 
-fn first_hit_in(branch: Tree, beam: Ray, span: Span, pages: Pager, edit cache: Cache) -> Point? {
+// Carries the ray from page to page.
+fn first_solid(branch: Tree, beam: Ray, span: Span, pages: Pager, edit cache: Cache) -> Span? {
+  claim every atlas: Atlas {
+    if succeeds and atlas.matches_reads() and is_fresh(old cache, atlas) {
+      beam.is_first_solid(result, span, branch, atlas) and is_fresh(cache, atlas)
+    }
+  }
+
   var rest = span
   loop {
+    invariant rest.to == span.to
+    invariant every now: Time {
+      if rest.from.is_passed(now) { span.from.is_passed(now) }
+    }
+
+    invariant every atlas: Atlas {
+      if atlas.matches_reads() and is_fresh(old cache, atlas) {
+        beam.is_all(:empty, Span { ..span, to: rest.from }, branch, atlas)
+          and is_fresh(cache, atlas)
+      }
+    }
+
     stop = try beam.first_stop(branch, rest)
-    :stored(link) = stop.leaf else return beam.point_at(stop.span.from.time)
+    :stored(link) = stop.leaf else return stop.span
     below = load_cached(pages, link, edit cache)
-    if first_hit_in(below.value, beam, stop.span, pages, edit cache) is some(hit) { return hit }
+    if first_solid(below.value, beam, stop.span, pages, edit cache) is some(hit) { return hit }
     rest = try rest.after(stop.span)
   }
 }

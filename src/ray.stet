@@ -1,6 +1,6 @@
 // Where a ray first meets something in a tree.
 import ./plane { HalfPlane, Point, Position, Step, Weight }
-import ./tree { Leaf, Tree }
+import ./tree { Atlas, Leaf, Tree }
 
 pub data Ray { origin: Position, dx: Step, dy: Step } where dx != 0 or dy != 0
 
@@ -30,17 +30,47 @@ pub const whole = Span {
 }
 
 pub spec fn Ray.is_at(self, time: Time, point: Point) -> Bool {
+  opaque
+
   point.weight == time.denominator
     and point.x == @origin.x * time.denominator + @dx * time.numerator
     and point.y == @origin.y * time.denominator + @dy * time.numerator
 }
 
 pub spec fn Mark.is_passed(self, now: Time) -> Bool {
+  opaque
+
   lead = now.numerator * @time.denominator - @time.numerator * now.denominator
   lead > 0 or (lead == 0 and not @is_after)
 }
 
 pub spec fn Span.has(self, now: Time) -> Bool { @from.is_passed(now) and not @to.is_passed(now) }
+
+// Whether this is a part of `outer`, and isn't empty.
+pub spec fn Span.is_within(self, outer: Span) -> Bool {
+  @from.is_before(@to)
+    and (every now: Time {
+      if @from.is_passed(now) { outer.from.is_passed(now) }
+    })
+    and (every now: Time {
+      if outer.to.is_passed(now) { @to.is_passed(now) }
+    })
+}
+
+// The rule for rays, within `span`: `hit` is a stretch of solid ground, and all that comes before
+// it is empty. If there's no hit, the whole span is empty.
+pub spec fn Ray.is_first_solid(self, hit: Span?, span: Span, root: Tree, atlas: Atlas) -> Bool {
+  solid = hit else return @is_all(:empty, span, root, atlas)
+  solid.is_within(span)
+    and @is_all(:solid, solid, root, atlas)
+    and @is_all(:empty, Span { ..span, to: solid.from }, root, atlas)
+}
+
+pub spec fn Ray.is_all(self, ground: Leaf, span: Span, root: Tree, atlas: Atlas) -> Bool {
+  every now: Time, point: Point {
+    if @is_at(now, point) and span.has(now) { atlas.ground(root, point) == ground }
+  }
+}
 
 pub fn Ray.point_at(self, time: Time) -> Point {
   claim @is_at(time, result)
@@ -68,6 +98,10 @@ fn Mark.is_before(self, other: Mark) -> Bool {
 
 // What's left of the span beyond a part of it, if anything is.
 pub fn Span.after(self, part: Span) -> Span? {
+  claim every now: Time {
+    (result is some(rest) and rest.has(now)) == (part.to.is_passed(now) and not @to.is_passed(now))
+  }
+
   if part.to.is_before(@to) { Span { ..self, from: part.to } } else { none }
 }
 
@@ -103,9 +137,7 @@ pub fn Ray.first_stop(self, tree: Tree, span: Span) -> Stop? {
   }
 
   // What stops it is really there.
-  claim if result is some(stop) {
-    stop.leaf != :empty and stop.span.from.is_before(stop.span.to)
-  }
+  claim if result is some(stop) { stop.leaf != :empty }
 
   claim every now: Time, point: Point {
     if result is some(stop) and @is_at(now, point) and stop.span.has(now) {
@@ -113,9 +145,7 @@ pub fn Ray.first_stop(self, tree: Tree, span: Span) -> Stop? {
     }
   }
 
-  claim every now: Time {
-    if result is some(stop) and span.to.is_passed(now) { stop.span.from.is_passed(now) }
-  }
+  claim if result is some(stop) { stop.span.is_within(span) }
 
   match tree {
     :leaf(:empty) => none
