@@ -148,15 +148,16 @@ pub fn Level.first_hit(edit self, beam: Ray) -> Point? {
       is_fresh(@cache, atlas)
         and if result is some(point) {
           any hit: Span {
-            beam.is_first_solid(hit, ray.whole, @root, atlas) and beam.is_at(hit.from.time, point)
+            beam.is_first_solid(hit, beam.whole(), @root, atlas)
+              and beam.is_at(hit.from.time, point)
           }
         } else {
-          beam.is_first_solid(none, ray.whole, @root, atlas)
+          beam.is_first_solid(none, beam.whole(), @root, atlas)
         }
     }
   }
 
-  hit = try first_solid(@root, beam, ray.whole, @pager, edit @cache)
+  hit = try first_solid(@root, beam, beam.whole(), @pager, edit @cache)
   beam.point_at(hit.from.time)
 }
 

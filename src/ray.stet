@@ -1,5 +1,5 @@
 // Where a ray first meets something in a tree.
-import ./plane { HalfPlane, Point, Position, Step, Weight }
+import ./plane { Coordinate, HalfPlane, Point, Position, Step, Weight }
 import ./tree { Atlas, Leaf, Tree }
 
 pub data Ray { origin: Position, dx: Step, dy: Step } where dx != 0 or dy != 0
@@ -23,10 +23,12 @@ pub data Span { from: Mark, to: Mark }
 // A stretch that lies in one leaf.
 pub data Stop { leaf: Leaf, span: Span }
 
-// Every ray has left the level by the end of this.
-pub const whole = Span {
-  from: Mark { time: Time { numerator: 0, denominator: 1 }, is_after: false },
-  to: Mark { time: Time { numerator: 2 * plane.max_coordinate, denominator: 1 }, is_after: true },
+const outset = Mark { time: Time { numerator: 0, denominator: 1 }, is_after: false }
+
+// Even the slowest ray has left the level by then.
+const end = Mark {
+  time: Time { numerator: 2 * plane.max_coordinate, denominator: 1 },
+  is_after: true,
 }
 
 pub spec fn Ray.is_at(self, time: Time, point: Point) -> Bool {
@@ -96,6 +98,24 @@ fn Mark.is_before(self, other: Mark) -> Bool {
   mine < theirs or (mine == theirs and other.is_after and not @is_after)
 }
 
+// The stretch from the ray's origin to where it leaves the range of coordinates.
+pub fn Ray.whole(self) -> Span {
+  claim every now: Time, point: Point {
+    if @is_at(now, point) {
+      result.has(now) == (now.numerator >= 0 and point.is_in_range())
+    }
+  }
+
+  (by_x, by_y) = (leaves_range(@origin.x, @dx), leaves_range(@origin.y, @dy))
+  Span { from: outset, to: if by_x.is_before(by_y) { by_x } else { by_y } }
+}
+
+fn leaves_range(origin: Coordinate, step: Step) -> Mark {
+  if step == 0 { return end }
+  distance = plane.max_coordinate - if step > 0 { origin } else { -origin }
+  Mark { time: Time { numerator: distance, denominator: step.abs() }, is_after: true }
+}
+
 // What's left of the span beyond a part of it, if anything is.
 pub fn Span.after(self, part: Span) -> Span? {
   claim every now: Time {
@@ -110,7 +130,7 @@ data Crossing { starts_inside: Bool, mark: Mark }
 
 fn Ray.crossing(self, line: HalfPlane) -> Crossing {
   claim every now: Time, point: Point {
-    if @is_at(now, point) and not whole.to.is_passed(now) {
+    if @is_at(now, point) and not end.is_passed(now) {
       line.contains(point) == (result.starts_inside != result.mark.is_passed(now))
     }
   }
@@ -118,7 +138,7 @@ fn Ray.crossing(self, line: HalfPlane) -> Crossing {
   start = line.a * @origin.x + line.b * @origin.y + line.c
   rate = line.a * @dx + line.b * @dy
   if rate == 0 {
-    return Crossing { starts_inside: line.contains(@origin.point()), mark: whole.to }
+    return Crossing { starts_inside: line.contains(@origin.point()), mark: end }
   }
 
   starts_inside = rate < 0
@@ -128,7 +148,7 @@ fn Ray.crossing(self, line: HalfPlane) -> Crossing {
 
 // The first stretch of `span` that's solid, or on a page that hasn't been opened.
 pub fn Ray.first_stop(self, tree: Tree, span: Span) -> Stop? {
-  require span.from.is_before(span.to), not whole.to.is_before(span.to)
+  require span.from.is_before(span.to), not end.is_before(span.to)
 
   // The ray passes nothing but empty ground on its way.
   claim every now: Time, point: Point {

@@ -4,7 +4,7 @@ import ./samples { stamped }
 
 fn hit(tree: Tree, origin: Position, target: Position) -> Point? {
   ray = through(origin, target) else panic("the positions differ")
-  ray.first_stop(tree, whole).map(stop => ray.point_at(stop.span.from.time))
+  ray.first_stop(tree, ray.whole()).map(stop => ray.point_at(stop.span.from.time))
 }
 
 test "a ray stops where the model says" (seed: u64, is_crowded: Bool) {
@@ -55,4 +55,17 @@ test "the largest numbers don't overflow" (seed: u64, origin: Position, target: 
   found = hit(stamped(stamps), origin, target)
   if starts_solid { expect are_same(found, origin.point()) }
   if found is some(point) { expect plane.left_of(origin, target).value_at(point) == 0 }
+}
+
+test "a ray meets the edges of the range from either side" {
+  far = plane.max_coordinate
+  tree = stamped([box(-far, -far, 1 - far, 1 - far), box(far - 1, far - 1, far, far)])
+  expect are_same(hit(tree, at(-far, 0), at(-far, -1)), at(-far, 1 - far).point())
+  expect are_same(hit(tree, at(-far, 5 - far), at(far, -far)), none)
+  expect are_same(hit(tree, at(far, far), at(0, 0)), at(far, far).point())
+
+  // This one starts on the last solid point, and leaves the range at once.
+  outward = Ray { origin: at(-far, -far), dx: -1, dy: 0 }
+  expect outward.first_stop(tree, outward.whole())?.span
+    == Span { from: outset, to: outward.whole().to }
 }
