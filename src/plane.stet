@@ -31,8 +31,35 @@ pub spec fn Point.is_in_range(self) -> Bool {
   -limit <= @x <= limit and -limit <= @y <= limit
 }
 
+// The rule for edges, as a user is told it: a point counts as if it were a hair to the right, and a
+// far smaller hair up. These hairs are too fine to take it across a line that it wasn't on.
+pub spec data Nudged { x: Int, y: Int, weight: Int }
+
+pub spec fn Point.nudged(self) -> Nudged {
+  hairs = 1 << 32
+  Nudged {
+    x: @x * hairs * hairs + hairs,
+    y: @y * hairs * hairs + 1,
+    weight: @weight * hairs * hairs,
+  }
+}
+
+// This is positive on the left of someone who walks from `from` to `to`, and negative on the right.
+pub spec fn side(from: Position, to: Position, point: Nudged) -> Int {
+  (to.x - from.x) * (point.y - from.y * point.weight)
+    - (to.y - from.y) * (point.x - from.x * point.weight)
+}
+
 // One side of the line ax + by + c = 0: the side that its normal, (a, b), points to.
 pub data HalfPlane { a: Step, b: Step, c: Offset } where a != 0 or b != 0
+
+pub spec fn HalfPlane.is_left_of(self, from: Position, to: Position) -> Bool {
+  every point: Point { @agrees_with(side(from, to, point.nudged()), point) }
+}
+
+pub spec fn HalfPlane.agrees_with(self, side: Int, point: Point) -> Bool {
+  if @contains(point) { side > 0 } else { side < 0 }
+}
 
 // The side on the left of someone who walks from `from` to `to`. It's in lowest terms, so that two
 // edges along one line give equal half-planes.
@@ -40,10 +67,29 @@ pub fn left_of(from: Position, to: Position) -> HalfPlane {
   require from != to
   claim result.value_at(from.point()) == 0 and result.value_at(to.point()) == 0
 
+  claim result.is_left_of(from, to)
+
   divisor = (from.y - to.y).gcd(to.x - from.x)
   a: Step = (from.y - to.y) / divisor
   b: Step = (to.x - from.x) / divisor
-  HalfPlane { a, b, c: -(a * from.x + b * from.y) }
+  half = HalfPlane { a, b, c: -(a * from.x + b * from.y) }
+  prove every point: Point { half.agrees_with(side(from, to, point.nudged()), point) } by {
+    edge_rule(half, from, to, divisor, point)
+  }
+
+  half
+}
+
+proof fn edge_rule(half: HalfPlane, from: Position, to: Position, divisor: Int, point: Point) {
+  require divisor > 0, from.y - to.y == divisor * half.a, to.x - from.x == divisor * half.b
+  require half.c == -(half.a * from.x + half.b * from.y)
+  claim half.agrees_with(side(from, to, point.nudged()), point)
+
+  spec nudged = point.nudged()
+  spec value = half.a * nudged.x + half.b * nudged.y + half.c * nudged.weight
+  prove value == half.value_at(point) * (1 << 64) + half.a * (1 << 32) + half.b
+  prove if half.contains(point) { value > 0 } else { value < 0 }
+  prove side(from, to, nudged) == divisor * value
 }
 
 // The right of an upright line through the point, or up to a billionth of a unit to its left.

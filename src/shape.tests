@@ -50,3 +50,40 @@ test "a shape that isn't convex is refused" {
   expect polygon(spike) fails :not_convex
   expect polygon(twice) fails :not_convex
 }
+
+// The plain rule: every corner is on the same side of every edge, and none is visited twice.
+fn plain_problem(corners: [Position]) -> BadShape? {
+  var signs = Set<Int>(), starts = List<Position>()
+  for index, from in corners {
+    to = corners[(index + 1) % corners.size]
+    if from != to { starts.push(from) }
+    for other in corners {
+      signs.add(
+        ((to.x - from.x) * (other.y - from.y) - (to.y - from.y) * (other.x - from.x)).sign()
+      )
+    }
+  }
+
+  if not signs.has(1) and not signs.has(-1) { return :no_area }
+  if (signs.has(1) and signs.has(-1)) or Set.of(starts).size < starts.size {
+    :not_convex
+  } else {
+    none
+  }
+}
+
+test "of all lists of up to five corners on a small grid, just the convex ones are accepted" {
+  set_time_limit(120s)
+  count = each(0..=5)
+  points = model.grid(1)
+  for code in 0..9.pow(count) {
+    corners = List.filled_by(count, i => at(code / 9.pow(i) % 3 - 1, code / 9.pow(i) / 3 % 3 - 1))
+    shape = polygon(corners) catch problem {
+      expect plain_problem(corners) == problem
+      continue
+    }
+
+    expect plain_problem(corners) is none
+    for point in points { expect shape.has(point) == model.covers(corners, point) }
+  }
+}
