@@ -1,9 +1,16 @@
 // The convex shapes that can be stamped.
-import ./plane { HalfPlane, Point, Position }
+part proofs/shape
+
+import ./plane { HalfPlane, Nudged, Point, Position }
 import ./region { Edge, Region }
 
 pub type Shape { pub readonly region: Region }
   claim every edge in @region.edges { not edge.is_wall }
+
+  // So the claims about a level, which stop at the edge of the range, leave out no stamped ground.
+  claim every point: Point {
+    if @covers(point) { point.is_in_range() }
+  }
 
 pub table BadShape | message: LogLine {
   no_area          | "the shape has no area"
@@ -48,6 +55,10 @@ pub fn polygon(corners: [Position]) -> Shape {
     if succeeds { result.covers(point) == encloses(corners, point) }
   }
 
+  claim if succeeds {
+    any at in 0..corners.size { corners[at] != next(corners, at) }
+  }
+
   var sides = sides_of(corners)
   prove every point: Point {
     encloses(corners, point)
@@ -59,6 +70,12 @@ pub fn polygon(corners: [Position]) -> Shape {
   turns = List.filled_by(sides.size, at => plane.turn(sides[at], sides[(at + 1) % sides.size]))
   if turns.all(turn => turn == 0) { fail BadShape.no_area }
   area = twice_area(corners)
+  prove every point: Point {
+    if encloses(corners, point) { point.is_in_range() }
+  } by {
+    stays_in_range(corners, point)
+  }
+
   if not turns.all(turn => if area < 0 { turn < 0 } else { turn > 0 }) { fail BadShape.not_convex }
   if area < 0 { sides = turned_around(sides) }
 
@@ -67,9 +84,50 @@ pub fn polygon(corners: [Position]) -> Shape {
   Shape { region: Region { edges: sides.map(half => Edge { half, is_wall: false }) } }
 }
 
+// Shapes on the two sides of an edge fit exactly: no point is in both, and a point that's inside
+// all their other edges is in one of them.
+pub proof fn neighbors_fit(first: [Position], second: [Position], i: Size, j: Size, point: Point) {
+  require i < first.size, j < second.size, first[i] != next(first, i)
+  require if is_clockwise(first) == is_clockwise(second) {
+    first[i] == next(second, j) and next(first, i) == second[j]
+  } else {
+    first[i] == second[j] and next(first, i) == next(second, j)
+  }
+
+  claim if polygon(first) returns one and polygon(second) returns other {
+    is_near = (every at in 0..first.size { at == i or is_inside_edge(first, at, point) })
+      and (every at in 0..second.size { at == j or is_inside_edge(second, at, point) })
+    if is_near {
+      one.covers(point) != other.covers(point)
+    } else {
+      not (one.covers(point) and other.covers(point))
+    }
+  }
+
+  prove plane.left_of(first[i], next(first, i)).is_left_of(first[i], next(first, i))
+  prove is_inside_edge(first, i, point) != is_inside_edge(second, j, point)
+}
+
 // The upright rectangle that has these opposite corners.
 pub fn box(first: Position, second: Position) -> Shape {
-  polygon([first, Position { ..first, x: second.x }, second, Position { ..first, y: second.y }])
+  // It has its left and bottom edges, and not its right and top ones.
+  claim every point: Point {
+    if succeeds { result.covers(point) == is_in_box(first, second, point) }
+  }
+
+  corners = [first, Position { ..first, x: second.x }, second, Position { ..first, y: second.y }]
+  prove every point: Point {
+    if first != second { encloses(corners, point) == is_in_box(first, second, point) }
+  } by {
+    box_encloses(corners, first, second, point)
+  }
+
+  polygon(corners)
+}
+
+pub spec fn is_in_box(first: Position, second: Position, point: Point) -> Bool {
+  min(first.x, second.x) * point.weight <= point.x < max(first.x, second.x) * point.weight
+    and min(first.y, second.y) * point.weight <= point.y < max(first.y, second.y) * point.weight
 }
 
 // The same sides, as they'd be if the corners went the other way.
@@ -140,16 +198,4 @@ fn laps(sides: [HalfPlane]) -> Int {
   }
 
   count
-}
-
-proof fn sides_enclose(sides: [HalfPlane], corners: [Position], point: Point) {
-  require are_sides_of(sides, corners, corners.size)
-  claim encloses(corners, point)
-    == every side in sides { side.contains(point) != is_clockwise(corners) }
-
-  prove every side in sides, at in 0..corners.size {
-    if is_side_of(side, corners, at) {
-      is_inside_edge(corners, at, point) == (side.contains(point) != is_clockwise(corners))
-    }
-  }
 }

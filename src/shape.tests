@@ -19,6 +19,14 @@ test "a box has its left and bottom edges, and not its right and top ones" {
   }
 }
 
+test "any box that has an area is accepted" (first: Position, second: Position) {
+  if first.x != second.x and first.y != second.y {
+    expect box(first, second).region.edges.size == 4
+  } else {
+    expect box(first, second) fails :no_area
+  }
+}
+
 test "triangles that fan out from a point cover each point once" {
   rim = [at(4, 0), at(3, 3), at(0, 4), at(-4, 2), at(-4, 0), at(-3, -3), at(0, -4), at(4, -2)]
   fan = List.filled_by(8, i => polygon([at(0, 0), rim[i], rim[(i + 1) % 8]]))
