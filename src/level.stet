@@ -102,8 +102,8 @@ pub fn Level.commit(take self) -> Saved {
   // Freeing comes first, so that the changed branches go back on the pages that they came from.
   var pages = take @pager
   for number in reverse replaced { pages.free(number) }
-  top = packing.pack(@root, contents => pages.add(contents))
-  root = packing.save(@root, top, contents => {
+  top = packing.pack(take @root, contents => pages.add(contents))
+  root = packing.save(top, contents => {
     if root_page is some(number) { pages.put(number, contents) } else { pages.add(contents) }
   })
 

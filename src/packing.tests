@@ -3,6 +3,7 @@ import ./model { at, box }
 import ./samples { stamped }
 import ./shape
 import ./stamping
+import ./plane
 
 // Pages in memory, numbered from 0.
 data Shelf { pages: List<List<u8>> = [], reads: Int = 0 }
@@ -14,7 +15,7 @@ fn Shelf.add(edit self, contents: [u8]) -> page.Number {
 
 fn Shelf.store(edit self, root: Tree) -> Link {
   top = pack(root, contents => @add(contents))
-  save(root, top, contents => @add(contents))
+  save(top, contents => @add(contents))
 }
 
 fn Shelf.load(edit self, link: Link) -> Tree {
@@ -53,7 +54,10 @@ test "a page that isn't the branch that its link describes is refused" {
   link = shelf.store(stamped([box(0, 0, 2, 2)]))
   expect shelf.load(Link { ..link, height: 3 }) fails :bad_page(0)
   expect shelf.load(Link { ..link, size: 5 }) fails :bad_page(0)
-  expect unpack(Link { ..link, checksum: none }, encode_leaf(:stored(link))) fails :bad_page(0)
+  expect unpack(
+    Link { ..link, checksum: none },
+    nodes.encode(:leaf(:stored(link))),
+  ) fails :bad_page(0)
 
   // This branch has the same height and size.
   other = shelf.store(stamped([box(5, 5, 7, 7)]))
