@@ -92,6 +92,18 @@ pub fn Level.stamp(take self, shape: Shape, ground: Ground) -> Level {
 
 // Saves all the stamps since the level was opened, as one change.
 pub fn Level.commit(take self) -> Saved {
+  // The header that's saved has a link to the level's ground.
+  claim before Pager.commit(_, saved) {
+    any record: Record {
+      bytes.spells(saved, record)
+        and record.stamps == @record.stamps
+        and record.root is some(link)
+        and every atlas: Atlas {
+          if packing.matches_saves(atlas) { atlas.leads_to(link, @root) }
+        }
+    }
+  }
+
   if @root is :leaf(:stored(_)) { return :in_place }  // Nothing has been stamped.
   var replaced = List<page.Number>()
   if @record.root is some(link) { @list_pages(link, Set.of(@root.links()), edit replaced) }
