@@ -37,6 +37,13 @@ pub fn create(folder: Path, images: [u8]) {
 }
 
 pub fn open(folder: Path, access: Access) -> PageFile {
+  // Nothing is read before the lock is held, and a writer doesn't share it.
+  claim before io.read(_, _) { io.lock returned _ }
+  claim before io.File.size(_) { io.lock returned _ }
+  claim before io.lock(shared: is_shared) { is_shared == (access == :reading) }
+  claim if succeeds { io.lock returned _ }
+  claim never uses files except [files.read, io.lock, io.open_to_write]
+
   // A `create` that was cut short may leave an empty folder, which is the same as none.
   if not io.exists("{folder}/pages") { fail NoLevel { folder: "{folder}" } }
   lock = io.lock("{folder}/", shared: access == :reading)

@@ -104,7 +104,9 @@ pub fn Level.commit(take self) -> Saved {
     }
   }
 
-  if @root is :leaf(:stored(_)) { return :in_place }  // Nothing has been stamped.
+  claim if succeeds { @is_as_saved() or journal.PageFile.commit returned _ }
+
+  if @is_as_saved() { return :in_place }
   var replaced = List<page.Number>()
   if @record.root is some(link) { @list_pages(link, Set.of(@root.links()), edit replaced) }
 
@@ -121,6 +123,8 @@ pub fn Level.commit(take self) -> Saved {
 
   pages.commit(bytes.encode(Record { ..@record, root }))
 }
+
+fn Level.is_as_saved(self) -> Bool { @root is :leaf(:stored(link)) and @record.root == link }
 
 // Lists the pages of a stored branch, with its top last, apart from the branches in `skipped`.
 fn Level.list_pages(self, link: Link, skipped: Set<Link>, edit numbers: List<page.Number>) {

@@ -24,6 +24,9 @@ const exit_failed: u8 = 1
 const exit_bad_request: u8 = 2
 const exit_damaged: u8 = 3
 
+// Once a level exists, nothing writes to it but a commit, which goes by way of the journal.
+claim never uses files except [files.read, journal.create, journal.open, journal.PageFile.commit]
+
 fn run(command: Command) {
   match command {
     :new(folder) => level.create(folder.path())
@@ -44,6 +47,10 @@ fn run(command: Command) {
 fn serve(folder: Path, requests: [Request]) { io.write_stdout(answer(folder, requests)) }
 
 fn answer(folder: Path, requests: [Request]) -> Text {
+  // Stamps that succeed have been committed, and all together.
+  claim if succeeds and requests.any(one => one is :stamp(_, _)) { level.Level.commit returned _ }
+  claim level.Level.commit.calls.size <= 1
+
   has_stamps = requests.any(one => one is :stamp(_, _))
   var opened = level.open(folder, if has_stamps { :writing } else { :reading }), answers = ""
   for one in requests { opened = one.apply(opened, edit answers) }
