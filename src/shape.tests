@@ -95,3 +95,19 @@ test "of all lists of up to five corners on a small grid, just the convex ones a
     for point in points { expect shape.has(point) == model.covers(corners, point) }
   }
 }
+
+test "larger shapes are judged by the same rule, with their corners reordered or one moved" (
+  seed: u64,
+) {
+  var rng = random.new(seed)
+  convex = model.random_corners(edit rng, each(9, plane.max_coordinate / 2))
+  stride = 1 + rng.below(convex.size - 1)
+  var corners = List.filled_by(convex.size, i => convex[i * stride % convex.size])
+  if rng.below(2) == 0 { corners[0] = model.random_position(edit rng, 9) }
+  _ = polygon(corners) catch problem {
+    expect plain_problem(corners) == problem
+    return
+  }
+
+  expect plain_problem(corners) is none
+}
