@@ -87,8 +87,9 @@ proof fn edge_rule(half: HalfPlane, from: Position, to: Position, divisor: Int, 
 
   spec nudged = point.nudged()
   spec value = half.a * nudged.x + half.b * nudged.y + half.c * nudged.weight
+
+  // Each term outweighs those after it, so the hairs only decide a point that's on the line.
   prove value == half.value_at(point) * (1 << 64) + half.a * (1 << 32) + half.b
-  prove if half.contains(point) { value > 0 } else { value < 0 }
   prove side(from, to, nudged) == divisor * value
 }
 

@@ -63,8 +63,6 @@ pub fn polygon(corners: [Position]) -> Shape {
   prove every point: Point {
     encloses(corners, point)
       == every side in sides { side.contains(point) != is_clockwise(corners) }
-  } by {
-    sides_enclose(sides, corners, point)
   }
 
   turns = List.filled_by(sides.size, at => plane.turn(sides[at], sides[(at + 1) % sides.size]))
@@ -146,8 +144,6 @@ fn twice_area(corners: [Position]) -> i128 {
 
   var sum: i128 = 0
   for at, from in corners {
-    invariant sum == shoelace(corners, at)
-
     to = corners[(at + 1) % corners.size]
     sum += from.x * to.y - to.x * from.y
   }

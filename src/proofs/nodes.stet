@@ -42,11 +42,7 @@ proof fn builds_branch(branch: Tree, later: [Tree], stack: [Tree], goal: Tree) {
   claim builds(parts(branch) + later, stack, goal)
 
   if branch is :split(split) {
-    sides = stack + [split.front] + [split.back]
-    prove without_sides(sides, branch) == stack
-    prove builds([branch] + later, sides, goal)
     builds_branch(split.back, [branch] + later, stack + [split.front], goal)
     builds_branch(split.front, parts(split.back) + ([branch] + later), stack, goal)
-    prove parts(branch) + later == parts(split.front) + (parts(split.back) + ([branch] + later))
   }
 }

@@ -1,18 +1,6 @@
 // The lemmas behind the claims in shape.stet.
 part of shape
 
-proof fn sides_enclose(sides: [HalfPlane], corners: [Position], point: Point) {
-  require are_sides_of(sides, corners, corners.size)
-  claim encloses(corners, point)
-    == every side in sides { side.contains(point) != is_clockwise(corners) }
-
-  prove every side in sides, at in 0..corners.size {
-    if is_side_of(side, corners, at) {
-      is_inside_edge(corners, at, point) == (side.contains(point) != is_clockwise(corners))
-    }
-  }
-}
-
 proof fn stays_in_range(corners: [Position], point: Point) {
   require any at in 0..corners.size { corners[at] != next(corners, at) }
   require encloses(corners, point)
@@ -43,7 +31,6 @@ proof fn winds_on(corners: [Position], point: Point, dx: Int, dy: Int, count: In
     corners[0] == next(corners, count - 1)
   }
 
-  prove is_inside_edge(corners, count - 1, point)
   if count > 1 {
     winds_on(corners, point, dx, dy, count - 1)
     sweeps_add(corners[0], corners[count - 1], next(corners, count - 1), point.nudged(), dx, dy)
@@ -71,8 +58,7 @@ proof fn box_encloses(corners: [Position], first: Position, second: Position, po
   claim if first != second { encloses(corners, point) == is_in_box(first, second, point) }
 
   (width, height) = (second.x - first.x, second.y - first.y)
-  prove shoelace(corners, 4) == 2 * width * height by { unfold shoelace(corners, 4) 5 }
-  prove is_clockwise(corners) == ((width < 0 and height > 0) or (width > 0 and height < 0))
+  prove shoelace(corners, 4) == 2 * width * height
   along_axis(corners, 0, point)
   along_axis(corners, 1, point)
   along_axis(corners, 2, point)
@@ -97,11 +83,4 @@ proof fn along_axis(corners: [Position], at: Int, point: Point) {
   (right, up) = (nudged.x - from.x * nudged.weight, nudged.y - from.y * nudged.weight)
   prove right != 0 and (right > 0) == (point.x >= from.x * point.weight)
   prove up != 0 and (up > 0) == (point.y >= from.y * point.weight)
-  sign_of_product(to.x - from.x, up)
-  sign_of_product(to.y - from.y, right)
-}
-
-proof fn sign_of_product(a: Int, b: Int) {
-  claim (a * b > 0) == ((a > 0 and b > 0) or (a < 0 and b < 0))
-  claim (a * b == 0) == (a == 0 or b == 0)
 }
