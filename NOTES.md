@@ -12,6 +12,9 @@ SPEC.md leaves these open. Each has the answer that the program gives today.
 - **Does a ray stop at a corner that it only touches?** Only if that very point is solid. So a ray
   can pass between two blocks that meet at one empty corner.
 - **Do the two developers share one level?** They may, on one machine. Commands take turns.
+- **Is an older copy of a level damage?** Only if what's read doesn't fit together. If the header and
+  every page that a command reads are from one earlier moment, it answers as of that moment. A lost
+  journal whose pages were never written in place looks the same.
 
 ## Rules that must always hold
 1. A point is what the last stamp that covers it made it, and a stamp changes no other point.
@@ -20,7 +23,8 @@ SPEC.md leaves these open. Each has the answer that the program gives today.
 4. Rebuilding never changes the ground, and a rebuilt branch is kept only if it's shallower.
 5. A stamp that's killed appears whole or not at all, and one that succeeded is never lost.
 6. Two people who stamp at once both get their stamps, and nobody sees half of one.
-7. Damage to a level's files is reported, and is never taken for ground.
+7. Damage to a level's files is reported, and is never taken for ground. That includes a page that's
+   an older version of itself, and a journal that's older than the pages.
 
 ## Other rules
 - A shape's corners may go either way around, repeat, or lie along an edge. A shape with no area, a
@@ -35,4 +39,9 @@ SPEC.md leaves these open. Each has the answer that the program gives today.
 - A batch with a bad line does nothing. Each stamp in a batch counts as one in `info`.
 - `new` refuses a folder that already has a level, and no other command makes one.
 - A level's file never shrinks. Freed pages are used again before it grows.
-- Damage is reported and not repaired. Only `check` reads every page.
+- Damage is reported and not repaired. Only `check` reads every page that's in use.
+- Checksums have 32 bits, so about one damaged page in four billion passes for a sound one.
+- An older header is reported as damage to the root's page, since that's where the two disagree.
+- A level that the first version of the program saved still works. Its pages can be told from their
+  older versions only once a stamp has written them again, and after a stamp that version can't read
+  the level.
