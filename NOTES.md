@@ -12,9 +12,9 @@ SPEC.md leaves these open. Each has the answer that the program gives today.
 - **Does a ray stop at a corner that it only touches?** Only if that very point is solid. So a ray
   can pass between two blocks that meet at one empty corner.
 - **Do the two developers share one level?** They may, on one machine. Commands take turns.
-- **Is an older copy of a level damage?** Only if what's read doesn't fit together. If the header and
-  every page that a command reads are from one earlier moment, it answers as of that moment. A lost
-  journal whose pages were never written in place looks the same.
+- **Is an older copy of a level damage?** Only if what's read doesn't fit together. If the header
+  and every page that a command reads are from one earlier moment, it answers as of that moment. A
+  lost journal whose pages were never written in place looks the same.
 
 ## Rules that must always hold
 1. A point is what the last stamp that covers it made it, and a stamp changes no other point.
