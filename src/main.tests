@@ -68,6 +68,17 @@ test "a level is never made by accident, or over another" with scenarios {
   })
 }
 
+test "a new level doesn't destroy a file that's in its way" with scenarios {
+  name = each("journal", "pages")
+  scenarios.run(main, autostart: false, () => {
+    write_file("notes/{name}", "Dear diary")
+    outcome = run_command("new notes")
+    expect read_file_bytes("notes/{name}") == "Dear diary".bytes
+    in_the_way = if name == "pages" { "notes" } else { "notes/journal" }
+    expect outcome == refusal(1, "\"{in_the_way}\": it already exists")
+  })
+}
+
 test "a batch answers each query in turn" with scenarios {
   with_cave(() => {
     script = "point 5,5\r\n\n# Dig a pit.\ncarve 2,2 8,10  # here\npoint 5,5\nray 5,20 5,19"
