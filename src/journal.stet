@@ -29,6 +29,9 @@ pub type Saved = in_place | in_journal(io.Error)
 
 // Makes a file of these pages, unless the folder already has one.
 pub fn create(folder: Path, images: [u8]) {
+  // Whatever the folder holds is someone's, so nothing is removed or replaced.
+  claim never uses files except [files.read, io.make_folders, io.lock, io.save_new]
+
   io.make_folders(folder)
   _lock = io.lock("{folder}/")
   if io.exists("{folder}/pages") { fail io.error(folder, :exists) }
