@@ -37,7 +37,7 @@ SPEC.md leaves these open. Each has the answer that the program gives today.
 - A command waits for as long as another is changing the level. Queries don't wait for each other.
 - A stamp that reaches the journal but not its pages, as on a full disk, succeeds with a warning.
 - A batch with a bad line does nothing. Each stamp in a batch counts as one in `info`.
-- `new` refuses a folder that already has a level, and no other command makes one.
+- `new` refuses a folder that has a file called `pages` or `journal`. No other command makes a level.
 - A level's file never shrinks. Freed pages are used again before it grows.
 - Damage is reported and not repaired. Only `check` reads every page that's in use.
 - Checksums have 32 bits, so about one damaged page in four billion passes for a sound one.

@@ -27,7 +27,7 @@ pub data NoLevel { folder: Text }
 // Where a change that has been committed is. Either way, it will survive a crash.
 pub type Saved = in_place | in_journal(io.Error)
 
-// Makes a file of these pages, unless the folder already has one.
+// Makes a file of these pages, unless the folder already has one, or a journal.
 pub fn create(folder: Path, images: [u8]) {
   // Whatever the folder holds is someone's, so nothing is removed or replaced.
   claim never uses files except [files.read, io.make_folders, io.lock, io.save_new]
@@ -35,7 +35,7 @@ pub fn create(folder: Path, images: [u8]) {
   io.make_folders(folder)
   _lock = io.lock("{folder}/")
   if io.exists("{folder}/pages") { fail io.error(folder, :exists) }
-  io.remove("{folder}/journal")  // It could only belong to a file that someone has deleted.
+  if io.exists("{folder}/journal") { fail io.error("{folder}/journal", :exists) }
   io.save_new("{folder}/pages", images)
 }
 

@@ -70,6 +70,10 @@ test "a file is never created over another, or with another's journal" {
   stale = Journal { old_page_count: 2, images: Map.of_pairs([(u32(0), page.seal(0, :nodes, "x"))]) }
   io.save("level/journal", encode(stale))
   io.remove("level/pages")
+  expect create_old() fails io.Error { reason: :exists, .. }
+  expect io.list_names("level") == ["journal"]
+
+  io.remove("level/journal")
   create_old()
   expect words(2) == ["old", "old"]
 }
