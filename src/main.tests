@@ -100,6 +100,16 @@ test "a batch with a bad line changes nothing" with scenarios {
   })
 }
 
+test "a stamp isn't made if its editor died while sending it" with scenarios {
+  with_cave(() => {
+    // The last corner of this square never came, and the rest make a triangle.
+    outcome = run_command("batch cave", input: "carve 0,0 9,0 9,9")
+    expect output("point cave 8,1") == "solid\n"
+    expect outcome
+      == refusal(2, "line 1: a stamp needs a newline, to show that it wasn't cut short")
+  })
+}
+
 fn stamp_command(stamp: Stamp, folder: Str) -> Text {
   corners = stamp.corners.map(corner => "{corner.x},{corner.y}").join(" ")
   "{if stamp.ground == :solid { "fill" } else { "carve" }} {folder} {corners}"
