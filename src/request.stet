@@ -15,6 +15,7 @@ pub table BadRequest | message: LogLine {
   too_few_corners    | "a stamp needs two opposite corners of a box, or three or more of a shape"
   not_one_position   | "a point needs one position"
   not_two_positions  | "a ray needs two different positions: its start, and one that it passes"
+  unfinished_stamp   | "a stamp needs a newline, to show that it wasn't cut short"
 }
 
 pub fn parse(verb: Verb, words: [Text]) -> Request {
@@ -41,6 +42,7 @@ pub data BadLine { number: Int, problem: LogLine }
 
 // Reads a request from each line. A # starts a comment, and blank lines are skipped.
 pub fn parse_lines(input: [u8]) -> List<Request> {
+  finished_lines = input.count(byte => byte == '\n')
   var requests = List<Request>(), number = 0
   for line in input.split('\n') {
     number += 1
@@ -51,6 +53,11 @@ pub fn parse_lines(input: [u8]) -> List<Request> {
         BadRequest(problem) => BadLine { number, problem: problem.message }
         BadShape(problem) => BadLine { number, problem: problem.message }
       }
+    }
+
+    // A pipe ends the same way if its writer dies, and part of a stamp can spell another shape.
+    if number > finished_lines and request is :stamp(_, _) {
+      fail BadLine { number, problem: BadRequest.unfinished_stamp.message }
     }
 
     requests.push(request)

@@ -11,8 +11,9 @@ POSTS, ROUNDS = 600, 50
 
 
 def run(*arguments, lines=()):
+    script = "".join(f"{line}\n" for line in lines)
     return subprocess.run(
-        [PROGRAM, *arguments], input="\n".join(lines), text=True, stdout=subprocess.PIPE, check=True
+        [PROGRAM, *arguments], input=script, text=True, stdout=subprocess.PIPE, check=True
     ).stdout.splitlines()
 
 

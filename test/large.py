@@ -13,8 +13,9 @@ rng = random.Random(1)
 
 def run(*arguments, lines=()):
     command = [os.environ["PROGRAM"], *arguments]
+    script = "".join(f"{line}\n" for line in lines)
     return subprocess.run(
-        command, input="\n".join(lines), text=True, stdout=subprocess.PIPE, check=True
+        command, input=script, text=True, stdout=subprocess.PIPE, check=True
     ).stdout.splitlines()
 
 
