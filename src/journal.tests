@@ -1,4 +1,5 @@
 import system { FakeDisk }
+import tasks
 
 with Fs, Disk, FileInfo, FileControl = FakeDisk.new()
 
@@ -76,4 +77,26 @@ test "a file is never created over another, or with another's journal" {
   io.remove("level/journal")
   create_old()
   expect words(2) == ["old", "old"]
+}
+
+// Someone who comes after a delay, and keeps the file open for a while.
+data Visit { access: Access, delay: Duration, stay: Duration }
+
+// When each of the visitors got in.
+fn entry_times(visits: [Visit]) -> List<Duration> {
+  start = Clock.monotonic()
+  tasks.map(visits, visit => {
+    _ = tasks.sleep(visit.delay)
+    _file = open("level", visit.access)
+    entered = Clock.monotonic() - start
+    _ = tasks.sleep(visit.stay)
+    entered
+  })
+}
+
+test "readers that keep overlapping don't keep a writer out" {
+  create_old()
+  writer = Visit { access: :writing, delay: 50ms, stay: 0s }
+  readers = List.filled_by(20, i => Visit { access: :reading, delay: 100ms * i, stay: 150ms })
+  expect entry_times([writer] + readers)[0] < 200ms
 }
