@@ -1,3 +1,4 @@
+import random
 import system { FakeDisk }
 import tasks
 
@@ -99,4 +100,34 @@ test "readers that keep overlapping don't keep a writer out" {
   writer = Visit { access: :writing, delay: 50ms, stay: 0s }
   readers = List.filled_by(20, i => Visit { access: :reading, delay: 100ms * i, stay: 150ms })
   expect entry_times([writer] + readers)[0] < 200ms
+}
+
+test "a writer waits for the readers before it, and those after it wait for the writer" (
+  seed: u64,
+) {
+  create_old()
+  var rng = random.new(seed)
+  turn = rng.below(8)
+  visits = List.filled_by(12, i => Visit {
+    access: if i == turn { :writing } else { :reading },
+    delay: 1s * i,
+    stay: 100ms * rng.below(40),
+  })
+
+  var entries = List<Duration>()
+  for visit in visits {
+    var entry = visit.delay
+    for index, earlier in visits[..entries.size] {
+      if visit.access == :writing or earlier.access == :writing {
+        entry = max(entry, entries[index] + earlier.stay)
+      }
+    }
+
+    entries.push(entry)
+  }
+
+  // Whoever waits for a lock only tries it now and then, and a reader may be third in line.
+  for index, entered in entry_times(visits) {
+    expect entries[index] <= entered < entries[index] + 300ms
+  }
 }
