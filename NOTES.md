@@ -34,7 +34,8 @@ SPEC.md leaves these open. Each has the answer that the program gives today.
 - A branch is lopsided when its height is over 6 plus twice the bits in its count of lines. One that
   has been rebuilt, or couldn't be improved, also has to grow a quarter deeper first.
 - The builder can't halve a curve that's under a billionth of a unit across, so that stays deep.
-- A command waits for as long as another is changing the level. Queries don't wait for each other.
+- A command waits for as long as another is changing the level. Queries don't wait for each other,
+  but a stamp waits for those that have begun, and later ones wait for that stamp.
 - A stamp that reaches the journal but not its pages, as on a full disk, succeeds with a warning.
 - A batch with a bad line does nothing. Each stamp in a batch counts as one in `info`.
 - `new` refuses a folder that has a file called `pages` or `journal`. No other command makes a level.

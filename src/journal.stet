@@ -45,21 +45,32 @@ pub fn open(folder: Path, access: Access) -> PageFile {
   claim before io.File.size(_) { io.lock returned _ }
   claim before io.lock(shared: is_shared) { is_shared == (access == :reading) }
   claim if succeeds { io.lock returned _ }
-  claim never uses files except [files.read, io.lock, io.open_to_write]
+  claim never uses files except [files.read, io.lock, io.File.lock, io.open_to_write]
 
   // A `create` that was cut short may leave an empty folder, which is the same as none.
   if not io.exists("{folder}/pages") { fail NoLevel { folder: "{folder}" } }
-  lock = io.lock("{folder}/", shared: access == :reading)
-  file = match access {
-    :reading => io.open("{folder}/pages")
-    :writing => io.open_to_write("{folder}/pages", create: false, durable: false)
-  }
-
+  lock = lock_in_turn(folder, access)
+  file = open_pages(folder, access)
   journal = decode(io.read("{folder}/journal")) catch io.Error { reason: :missing, .. } {
     Journal { old_page_count: file.size() / page.size }
   }
 
   PageFile { folder, lock, file, journal }
+}
+
+// Readers that kept overlapping would never leave the folder free for a writer. So whoever waits
+// for the folder's lock holds the file's meanwhile, and later readers queue behind a writer there.
+fn lock_in_turn(folder: Path, access: Access) -> io.Lock {
+  queue = open_pages(folder, access)
+  queue.lock(shared: access == :reading)
+  io.lock("{folder}/", shared: access == :reading)
+}
+
+fn open_pages(folder: Path, access: Access) -> io.File {
+  match access {
+    :reading => io.open("{folder}/pages")
+    :writing => io.open_to_write("{folder}/pages", create: false, durable: false)
+  }
 }
 
 pub fn PageFile.page_count(self) -> Size {
