@@ -94,3 +94,30 @@ test "a journal that's older than the file is refused" {
   Fs.files["level/journal"] = earlier
   expect open("level", each(Access.all)) fails Damage.bad_journal
 }
+
+// Adds a page, and stops just short of removing the journal, as a crash might.
+fn commit_leaving_journal(record: Str) {
+  var pager = open("level", :writing)
+  _ = pager.add(record)
+  Fs.remove.answer_next(:failed(:denied))
+  expect pager.commit(record) is :in_journal(_)
+}
+
+test "a journal isn't laid over a backup that was put back after the crash" {
+  _ = reopened(open_new())
+  backup = Fs.files["level/pages"]
+  _ = reopened(open("level", :writing))
+  commit_leaving_journal("last")
+  Fs.files["level/pages"] = backup
+  expect open("level", each(Access.all)) fails Damage.bad_journal
+}
+
+test "an older journal doesn't cut off the pages of a file whose header is damaged" {
+  create("level", "first")
+  commit_leaving_journal("a")
+  earlier = Fs.files["level/journal"]
+  commit_leaving_journal("b")
+  Fs.files["level/journal"] = earlier
+  Fs.files["level/pages"][9] ^= 1
+  expect open("level", each(Access.all)) fails Damage.bad_journal
+}
