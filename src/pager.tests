@@ -1,3 +1,5 @@
+import io
+import random
 import system { FakeDisk }
 
 with Fs, Disk, FileInfo, FileControl = FakeDisk.new()
@@ -120,4 +122,53 @@ test "an older journal doesn't cut off the pages of a file whose header is damag
   Fs.files["level/journal"] = earlier
   Fs.files["level/pages"][9] ^= 1
   expect open("level", each(Access.all)) fails Damage.bad_journal
+}
+
+// A version of the file, the journal that made it, and the versions that this may be laid over.
+data Version { pages: List<u8>, journal: List<u8>?, fits: List<Int> }
+
+// Versions that branch off one another. Some carry on their parent's journal, as after a crash.
+fn family(edit rng: random.Rng) -> List<Version> {
+  create("level", "0")
+  var versions: List<Version> = [
+    Version { pages: Fs.files["level/pages"], journal: none, fits: [] },
+  ]
+  for index in 1..7 {
+    parent = rng.below(index)
+    Fs.files["level/pages"] = versions[parent].pages
+    io.remove("level/journal")
+    var fits: List<Int> = [parent, index]
+    if versions[parent].journal is some(carried) and rng.below(2) == 0 {
+      io.save("level/journal", carried)
+      fits.extend(versions[parent].fits)
+    }
+
+    commit_leaving_journal("{index}")
+    versions.push(Version {
+      pages: Fs.files["level/pages"],
+      journal: Fs.files["level/journal"],
+      fits,
+    })
+  }
+
+  versions
+}
+
+test "a journal is accepted over just the files that a crash could leave with it" (seed: u64) {
+  var rng = random.new(seed)
+  versions = family(edit rng)
+  for index, version in versions {
+    Fs.files["level/journal"] = version.journal else continue
+    for other_index, other in versions {
+      Fs.files["level/pages"] = other.pages
+      if not version.fits.has(other_index) {
+        expect open("level", :reading) fails Damage.bad_journal
+        continue
+      }
+
+      expect open("level", :reading).record() == "{index}".bytes
+      Fs.files["level/pages"][9] ^= 1  // The crash may have torn the header, too.
+      expect open("level", :reading).record() == "{index}".bytes
+    }
+  }
 }
