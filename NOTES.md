@@ -24,7 +24,7 @@ SPEC.md leaves these open. Each has the answer that the program gives today.
 5. A stamp that's killed appears whole or not at all, and one that succeeded is never lost.
 6. Two people who stamp at once both get their stamps, and nobody sees half of one.
 7. Damage to a level's files is reported, and is never taken for ground. That includes a page that's
-   an older version of itself, and a journal that's older than the pages.
+   an older version of itself, and a journal that was made for another version of the pages.
 
 ## Other rules
 - A shape's corners may go either way around, repeat, or lie along an edge. A shape with no area, a
@@ -46,3 +46,5 @@ SPEC.md leaves these open. Each has the answer that the program gives today.
 - A level that the first version of the program saved still works. Its pages can be told from their
   older versions only once a stamp has written them again, and after a stamp that version can't read
   the level.
+- A journal that an earlier version left is refused only if it's older than the pages. An earlier
+  version calls this one's journal damaged, so after a crash, stamp once before going back to it.

@@ -13,6 +13,10 @@ data Journal {
   // How many pages the file had before. All that come after those are in `images`.
   old_page_count: Size,
   images: Map<Number, List<u8>> = Map(),
+
+  // The checksums of the headers that it replaces, one for each change that it holds. This is none
+  // if an earlier version of the program began the journal.
+  old_headers: List<u32>? = none,
 }
 
 Journal is Bytes { is_saved = true }
@@ -52,10 +56,14 @@ pub fn open(folder: Path, access: Access) -> PageFile {
   lock = lock_in_turn(folder, access)
   file = open_pages(folder, access)
   journal = decode(io.read("{folder}/journal")) catch io.Error { reason: :missing, .. } {
-    Journal { old_page_count: file.size() / page.size }
+    Journal { old_page_count: file.size() / page.size, old_headers: [] }
   }
 
-  PageFile { folder, lock, file, journal }
+  // No crash leaves the file with more pages than its journal knows of, and a commit would cut
+  // them.
+  opened = PageFile { folder, lock, file, journal }
+  if opened.file.size() / page.size > opened.page_count() { fail Damage.bad_journal }
+  opened
 }
 
 // Readers that kept overlapping would never leave the folder free for a writer. So whoever waits
@@ -91,6 +99,16 @@ pub fn PageFile.read_in_place(self, number: Number, kind: Kind) -> List<u8> {
 // The change stays in memory until `commit`.
 pub fn PageFile.write(edit self, number: Number, kind: Kind, contents: [u8]) {
   @journal.images[number] = page.seal(number, kind, contents)
+}
+
+// Notes a header that the file may still have under this journal.
+pub fn PageFile.add_old_header(edit self, header: [u8]) {
+  if edit @journal.old_headers is some(sums) { sums.push(crc.crc32c(0, header)) }
+}
+
+pub fn PageFile.may_replace_header(self, header: [u8]) -> Bool {
+  sums = @journal.old_headers else return true
+  sums.has(crc.crc32c(0, header))
 }
 
 pub fn PageFile.commit(take self) -> Saved {

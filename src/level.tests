@@ -87,6 +87,14 @@ test "a check finds a line that misses its cell" {
   expect open("level", :reading).check() fails Damage.bad_page(1)
 }
 
+fn expect_ground(stamps: [Stamp], points: [Point]) {
+  var level = open("level", :reading)
+  level.check()
+  for point in points {
+    expect level.is_solid(point) == (model.ground_at(stamps, point) == :solid)
+  }
+}
+
 // The first version of the program saved this, with no checksums in its links. It filled these 400
 // posts, and then carved away all but the first 200, which left two pages free.
 const first_format: [u8] = embed "golden/first_format.pages"
@@ -99,13 +107,22 @@ test "a level in the first format can be read and stamped" {
   for next in [[], [box(0, 2, 9, 4, :empty)], posts[200..]] {
     if not next.is_empty() { commit_stamps(next) }
     stamps.extend(next)
-    var level = open("level", :reading)
-    level.check()
-    for x in 0..1200 {
-      point = at(x, x % 5).point()
-      expect level.is_solid(point) == (model.ground_at(stamps, point) == :solid)
-    }
+    expect_ground(stamps, List.filled_by(1200, x => at(x, x % 5).point()))
   }
+}
+
+// An earlier version left this, with no list of old headers, as it filled 0,0 to 5,5 in a new
+// level.
+const first_journal: [u8] = embed "golden/first_format.journal"
+
+test "a journal in the first format keeps its stamp, and is refused once it's out of date" {
+  create("level")
+  io.save("level/journal", first_journal)
+  commit_stamps([box(7, 7, 9, 9)])
+  expect_ground([box(0, 0, 5, 5), box(7, 7, 9, 9)], model.grid(9))
+
+  io.save("level/journal", first_journal)
+  expect open("level", :reading) fails Damage.bad_journal
 }
 
 // The file after each of several stamps, which change, free and add pages. The third only shortens

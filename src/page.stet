@@ -29,7 +29,7 @@ pub Damage is Shown {
       :missing_page(number) => "page {number} is missing"
       :miscounted_pages => "a page is unaccounted for, or is used twice"
       :bad_free_list => "the list of free pages is damaged"
-      :bad_journal => "the journal is damaged"
+      :bad_journal => "the journal is damaged, or was made for another copy of the pages"
     }
   }
 }

@@ -29,14 +29,16 @@ pub fn create(folder: Path, record: [u8]) {
 
 pub fn open(folder: Path, access: Access) -> Pager {
   file = journal.open(folder, access)
-  header =
-    bytes.try_decode<Header>(file.read(header_page, :header)) else fail Damage.bad_page(header_page)
+  latest = file.read(header_page, :header)
+  header = bytes.try_decode<Header>(latest) else fail Damage.bad_page(header_page)
 
-  // A journal that's older than the file would undo the changes since. The file's own header may be
-  // torn, which is what the journal is there for.
+  // A journal that was made for another version of the file would mix the two. The file's own
+  // header may be torn, which is what the journal is there for.
   in_place = file.read_in_place(header_page, :header) catch Damage(_) { List<u8>() }
-  if bytes.try_decode<Header>(in_place) is some(other) and other.commits > header.commits {
-    fail Damage.bad_journal
+  if in_place != latest and bytes.try_decode<Header>(in_place) is some(other) {
+    if other.commits > header.commits or not file.may_replace_header(in_place) {
+      fail Damage.bad_journal
+    }
   }
 
   // The file has been cut short, or else it has grown since this header was written.
@@ -134,6 +136,7 @@ pub fn Pager.commit(take self, record: [u8]) -> Saved {
   }
 
   var file = take @file
+  file.add_old_header(file.read(header_page, :header))
   file.write(header_page, :header, bytes.encode(header))
   file.commit()
 }
