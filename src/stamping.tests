@@ -24,6 +24,14 @@ test "carving out all that was filled collapses the tree to one leaf" (seed: u64
   expect stamped(stamps + stamps.map(one => Stamp { ..one, ground: :empty })) == :leaf(:empty)
 }
 
+test "filling in all that was carved leaves only the lines of the block" (seed: u64) {
+  var rng = random.new(seed)
+  block: List<Stamp> = [model.box(-9, -9, 9, 9)]
+  stamps = model.random_stamps(edit rng, 6, reach: 6, size: 4)
+  refills = stamps.map(one => Stamp { ..one, ground: :solid })
+  expect stamped(block + stamps + refills) == stamped(block)
+}
+
 test "stamping the same shape again adds no line" (seed: u64) {
   var rng = random.new(seed)
   stamps = model.random_stamps(edit rng, 6, reach: 6, size: 4)

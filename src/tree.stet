@@ -33,8 +33,8 @@ pub type Split {
       or @front.has_lopsided()
       or @back.has_lopsided())
 
-  // No line has the same leaf on both sides, so a branch that's all one ground is a single leaf.
-  claim not are_same_leaf(@front, @back)
+  // No line has the same leaf on both sides.
+  claim if @front is :leaf(_) { @front != @back }
 
 // The most lines that a point is tested against.
 pub fn Tree.height(self) -> Int {
