@@ -119,6 +119,17 @@ pub fn PageFile.commit(take self) -> Saved {
   claim after io.File.sync(_) returned _ { io.File.write_at never called }
   claim if succeeds { io.save returned _ }
 
+  // The journal that's saved has the whole change, and all of that is written in place.
+  claim before io.save(_, saved) {
+    any encode(journal) returned encoded { journal == @journal and encoded == saved }
+  }
+
+  claim before io.File.sync(_) {
+    every number, image in @journal.images {
+      io.File.write_at(at: Int(number) * page.size, data: image) returned _
+    }
+  }
+
   io.save("{@folder}/journal", encode(@journal))
   @write_in_place() catch e { return :in_journal(e) }
   :in_place

@@ -104,7 +104,10 @@ pub fn Level.commit(take self) -> Saved {
     }
   }
 
-  claim if succeeds { @is_as_saved() or journal.PageFile.commit returned _ }
+  // It's skipped only if the root is still the link that the header has.
+  claim if succeeds {
+    (@record.root is some(link) and @root == :leaf(:stored(link))) or Pager.commit returned _
+  }
 
   if @is_as_saved() { return :in_place }
   var replaced = List<page.Number>()

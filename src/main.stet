@@ -51,6 +51,11 @@ fn answer(folder: Path, requests: [Request]) -> Text {
   claim if succeeds and requests.any(one => one is :stamp(_, _)) { level.Level.commit returned _ }
   claim level.Level.commit.calls.size <= 1
 
+  // Whoever stamps has the level to themselves.
+  claim before journal.open(_, access) {
+    (access == :writing) == requests.any(one => one is :stamp(_, _))
+  }
+
   has_stamps = requests.any(one => one is :stamp(_, _))
   var opened = level.open(folder, if has_stamps { :writing } else { :reading }), answers = ""
   for one in requests { opened = one.apply(opened, edit answers) }

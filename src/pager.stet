@@ -128,6 +128,15 @@ pub fn Pager.check_free_list(self) {
 }
 
 pub fn Pager.commit(take self, record: [u8]) -> Saved {
+  // The last page that goes into the change is the header, and it has the record.
+  claim before PageFile.commit(_) {
+    last PageFile.write(_, number, kind, contents) returned _
+      and (number, kind) == (0, :header)
+      and any saved: Header { bytes.spells(contents, saved) and saved.record == record }
+  }
+
+  claim if succeeds { PageFile.commit returned _ }
+
   header = Header {
     ..@header,
     record,

@@ -6,6 +6,13 @@ pub data Ray { origin: Position, dx: Step, dy: Step } where dx != 0 or dy != 0
 
 // The ray that starts at `origin` and goes on through `target`, if they differ.
 pub fn through(origin: Position, target: Position) -> Ray? {
+  claim if result is some(ray) {
+    ray.is_at(Time { numerator: 0, denominator: 1 }, origin.point())
+      and ray.is_at(Time { numerator: 1, denominator: 1 }, target.point())
+  } else {
+    origin == target
+  }
+
   if origin == target { return none }
   Ray { origin, dx: target.x - origin.x, dy: target.y - origin.y }
 }
