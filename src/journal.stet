@@ -48,6 +48,7 @@ pub fn open(folder: Path, access: Access) -> PageFile {
   claim before io.read(_, _) { io.lock returned _ }
   claim before io.File.size(_) { io.lock returned _ }
   claim before io.lock(shared: is_shared) { is_shared == (access == :reading) }
+  claim before io.File.lock(shared: is_shared) { is_shared == (access == :reading) }
   claim if succeeds { io.lock returned _ }
   claim never uses files except [files.read, io.lock, io.File.lock, io.open_to_write]
 

@@ -105,6 +105,7 @@ test "readers that keep overlapping don't keep a writer out" {
 test "a writer waits for the readers before it, and those after it wait for the writer" (
   seed: u64,
 ) {
+  set_time_limit(120s)
   create_old()
   var rng = random.new(seed)
   turn = rng.below(8)
