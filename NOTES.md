@@ -20,8 +20,8 @@ SPEC.md leaves these open. Each has the answer that the program gives today.
 - **Should a batch have a closing line?** It has none. So if an editor dies between two lines, the
   stamps that it had sent are saved, each of them whole. A required `end` would drop them all.
 - **Does a curve that's under a billionth of a unit across matter?** The builder can't halve one, so
-  it stays deep, and the time to carve it grows with the cube of its edges: 20 s for 1,000. The ground
-  stays right. The builder would need slanted lines of its own to do better.
+  it stays deep, and the time to carve it grows with the cube of its edges: 20 s for 1,000. The
+  ground stays right. The builder would need slanted lines of its own to do better.
 - **Should a level from the first version of the program be converted?** It works as it is. But its
   pages can be told from their older versions only once a stamp has written them again, so until
   then rule 7 has a gap. Converting would rewrite every page once.
@@ -48,7 +48,8 @@ SPEC.md leaves these open. Each has the answer that the program gives today.
 - A stamp that reaches the journal but not its pages, as on a full disk, succeeds with a warning.
 - A batch with a bad line does nothing. Each stamp in a batch counts as one in `info`.
 - A batch whose answers can't be printed exits with 1, though its stamps have been saved.
-- `new` refuses a folder that has a file called `pages` or `journal`. No other command makes a level.
+- `new` refuses a folder that has a file called `pages` or `journal`. No other command makes a
+  level.
 - A level's file never shrinks. Freed pages are used again before it grows.
 - Damage is reported and not repaired. Only `check` reads every page that's in use.
 - Checksums have 32 bits, so about one damaged page in four billion passes for a sound one.

@@ -60,8 +60,7 @@ pub fn open(folder: Path, access: Access) -> PageFile {
     Journal { old_page_count: file.size() / page.size, old_headers: [] }
   }
 
-  // No crash leaves the file with more pages than its journal knows of, and a commit would cut
-  // them.
+  // No crash leaves pages that the journal doesn't know of, and a commit would cut them off.
   opened = PageFile { folder, lock, file, journal }
   if opened.file.size() / page.size > opened.page_count() { fail Damage.bad_journal }
   opened
