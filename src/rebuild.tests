@@ -1,14 +1,12 @@
 import random
 import ./model { Stamp, at, box }
-import ./samples { stamped }
+import ./samples { no_pages, stamped }
 import ./shape
 import ./stamping
 
 fn row_of_blocks(count: Size) -> List<Stamp> {
   List.filled_by(count, i => box(3 * i, 0, 3 * i + 2, 1 + i % 3))
 }
-
-fn no_pages(_link: Link) -> Tree { panic("these trees are wholly in memory") }
 
 fn built(branch: Tree) -> Tree { builder.build(outline.of(branch, region.world())) }
 

@@ -2,7 +2,7 @@
 import ./model { Stamp }
 import ./shape
 import ./stamping
-import ./tree { Tree }
+import ./tree { Link, Tree }
 
 pub fn stamped(stamps: [Stamp]) -> Tree {
   var tree = Tree.leaf(:empty)
@@ -12,3 +12,5 @@ pub fn stamped(stamps: [Stamp]) -> Tree {
 
   tree
 }
+
+pub fn no_pages(_link: Link) -> Tree { panic("these trees are wholly in memory") }

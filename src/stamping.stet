@@ -45,7 +45,7 @@ pub fn stamp(take tree: Tree, shape: Shape, ground: Ground) -> Tree {
 }
 
 // `piece` is the part of the shape that lies in this branch's cell.
-fn stamp_piece(take branch: Tree, piece: Region, ground: Ground) -> Tree {
+pub fn stamp_piece(take branch: Tree, piece: Region, ground: Ground) -> Tree {
   claim every point: Point {
     if piece.walls_contain(point) {
       result.at(point) == if piece.contains(point) { ground } else { (old branch).at(point) }
