@@ -1,8 +1,9 @@
 // The edges between solid and empty ground in a branch. They describe it without the lines that
 // older stamps left behind.
+import graph { UnionFind }
 import ./plane { HalfPlane, Point }
 import ./region { Region }
-import ./tree { Leaf, Tree }
+import ./tree { Leaf, Split, Tree }
 
 // The part of `line` from where it enters `start` to where it leaves `end`. In an outline, the
 // inside of `line` is the solid side.
@@ -39,52 +40,86 @@ fn Segment.reversed(self) -> Segment {
 // The outline inside `cell`, with each straight run as one segment. The branch's pages must all
 // be open.
 pub fn of(branch: Tree, cell: Region) -> List<Segment> {
-  var pieces = List<Segment>()
-  collect(branch, cell, edit pieces)
-  pieces.sort_with(comes_before)
+  var edges = List<Segment>()
+  each_border(branch, 0, cell, (border, front, back) => {
+    if front.leaf != back.leaf {
+      edges.push(if front.leaf == :solid { border } else { border.reversed() })
+    }
+  })
+
+  edges.sort_with(comes_before)
 
   var segments = List<Segment>()
-  for piece in pieces {
-    if edit segments.last() is some(last) and continues(last, piece) {
-      last.end = piece.end
+  for edge in edges {
+    if edit segments.last() is some(last) and continues(last, edge) {
+      last.end = edge.end
     } else {
-      segments.push(piece)
+      segments.push(edge)
     }
   }
 
   segments
 }
 
-fn collect(branch: Tree, cell: Region, edit pieces: List<Segment>) {
+// The outline inside `cell`, as a list for each connected piece of solid ground. Straight runs
+// aren't joined, so segments meet only at their ends. The branch's pages must all be open.
+pub fn by_piece(branch: Tree, cell: Region) -> List<List<Segment>> {
+  // A border has some length, so leaves that meet at a single point aren't connected by it.
+  var connected = UnionFind.new(), edges = List<(Size, Segment)>()
+  each_border(branch, 0, cell, (border, front, back) => {
+    match (front.leaf == :solid, back.leaf == :solid) {
+      (true, true) => _ = connected.union(front.number, back.number)
+      (true, false) => edges.push((front.number, border))
+      (false, true) => edges.push((back.number, border.reversed()))
+      (false, false) => {}
+    }
+  })
+
+  var pieces = Map<Size, List<Segment>>()
+  for (number, edge) in edges { pieces.get_or_insert(connected.find(number), []).push(edge) }
+  pieces.values()
+}
+
+// Leaves are numbered in order, with those in front of a line before those behind it.
+data NumberedLeaf { leaf: Leaf, number: Size }
+
+// The number of the first leaf behind the line, where `first` is that of the first in front of it.
+fn first_behind(split: Split, first: Size) -> Size { first + split.front.size() + 1 }
+
+// Visits each border between two leaves, with the leaf in front of it and the one behind. `first`
+// is the number of the branch's first leaf.
+fn each_border(
+  branch: Tree,
+  first: Size,
+  cell: Region,
+  visit: fn(Segment, NumberedLeaf, NumberedLeaf),
+) {
   :split(split) = branch else return
   front_cell = cell.cut(split.line)
   [after, .., before, _] = front_cell.edges else panic("a polygon has three edges or more")
   wall = Segment { start: before.half, line: split.line, end: after.half }
+  behind = first_behind(split, first)
 
-  each_leaf(split.front, wall, (part, front) => {
-    each_leaf(split.back, part, (piece, back) => {
-      if front != back {
-        pieces.push(if front == :solid { piece } else { piece.reversed() })
-      }
-    })
+  each_leaf(split.front, first, wall, (part, front) => {
+    each_leaf(split.back, behind, part, (border, back) => visit(border, front, back))
   })
 
-  collect(split.front, front_cell, edit pieces)
+  each_border(split.front, first, front_cell, visit)
   if split.back is :split(_) {
-    collect(split.back, cell.cut(split.line.opposite()), edit pieces)
+    each_border(split.back, behind, cell.cut(split.line.opposite()), visit)
   }
 }
 
 // Visits each part of a wall of the branch's cell, with the leaf that it touches.
-fn each_leaf(branch: Tree, wall: Segment, visit: fn(Segment, Leaf)) {
+fn each_leaf(branch: Tree, first: Size, wall: Segment, visit: fn(Segment, NumberedLeaf)) {
   match branch {
-    :leaf(leaf) => visit(wall, leaf)
+    :leaf(leaf) => visit(wall, NumberedLeaf { leaf, number: first })
     :split(split) => match wall.side(split.line) {
-      :front => each_leaf(split.front, wall, visit)
-      :back => each_leaf(split.back, wall, visit)
+      :front => each_leaf(split.front, first, wall, visit)
+      :back => each_leaf(split.back, first_behind(split, first), wall, visit)
       :across => {
-        each_leaf(split.front, wall.cut(split.line), visit)
-        each_leaf(split.back, wall.cut(split.line.opposite()), visit)
+        each_leaf(split.front, first, wall.cut(split.line), visit)
+        each_leaf(split.back, first_behind(split, first), wall.cut(split.line.opposite()), visit)
       }
       :along => panic("every line crosses its cell, so it can't lie along a wall")
     }

@@ -1,4 +1,4 @@
-import ./model { are_same, at, box }
+import ./model { Stamp, are_same, at, box }
 import ./plane { Position }
 import ./samples { stamped }
 
@@ -33,4 +33,19 @@ test "a notch breaks an edge in two" {
     at(2, 3),
     at(0, 3),
   ])
+}
+
+fn count_pieces(stamps: [Stamp]) -> Size { by_piece(stamped(stamps), region.world()).size }
+
+test "ground is connected along an edge, and not at a point" {
+  expect count_pieces([]) == 0
+  expect count_pieces([box(0, 0, 2, 2), box(2, 1, 4, 3)]) == 1
+  expect count_pieces([box(0, 0, 2, 2), box(2, 2, 4, 4)]) == 2
+  expect count_pieces([box(0, 0, 2, 2), box(2, 2, 4, 4), box(1, 2, 2, 3)]) == 1
+}
+
+test "a cave's walls go with the ground around it, and not with an island in it" {
+  tree = stamped([box(0, 0, 9, 9), box(1, 1, 8, 8, :empty), box(3, 3, 6, 6)])
+  lines = by_piece(tree, region.world()).map(piece => Set.of(piece.map(edge => edge.line)).size)
+  expect lines.sorted() == [4, 8]
 }
