@@ -1,11 +1,13 @@
 // A level on disk: stamps and queries on a tree that's read a page at a time.
 import bytes { Bytes }
 import lru { Lru }
+import ./cropping
 import ./journal { Access, Saved }
 import ./packing
 import ./page { Damage }
 import ./pager { Pager }
 import ./plane { Point }
+import ./polygons { Piece }
 import ./ray { Ray, Span, Time }
 import ./rebuild { Tally }
 import ./region { Region }
@@ -208,6 +210,22 @@ fn first_solid(branch: Tree, beam: Ray, span: Span, pages: Pager, edit cache: Ca
     if first_solid(below.value, beam, stop.span, pages, edit cache) is some(hit) { return hit }
     rest = try rest.after(stop.span)
   }
+}
+
+// The solid ground inside the window, as if everything outside it were empty.
+pub fn Level.outline(self, window: Shape) -> List<Piece> {
+  // What's traced is the level's ground inside the window, and nothing else.
+  claim if succeeds {
+    any polygons.of(traced) returned pieces {
+      pieces == result and every atlas: Atlas, point: Point {
+        if atlas.matches_reads() {
+          traced.at(point) == if window.covers(point) { atlas.ground(@root, point) } else { :empty }
+        }
+      }
+    }
+  }
+
+  polygons.of(cropping.crop(@root, window, link => load(@pager, link)))
 }
 
 // A line for each fact, as a name and a number.

@@ -14,7 +14,8 @@ type Command =
   | carve(level: cli.File, corners: List<Text>)  // make a convex shape empty
   | point(level: cli.File, position: Text)  // say whether a point is solid
   | ray(level: cli.File, from: Text, through: Text)  // say where a ray first hits solid ground
-  | batch(level: cli.File)  // do those four from standard input, a line each, as one change
+  | outline(level: cli.File, corners: List<Text>)  // give the ground in a window, as polygons
+  | batch(level: cli.File)  // do those five from standard input, a line each, as one change
   | info(level: cli.File)  // count the stamps, lines, rebuilds and pages
   | check(level: cli.File)  // read the whole level, and report any damage
 
@@ -34,6 +35,7 @@ fn run(command: Command) {
     :carve(folder, corners) => serve(folder.path(), [request.parse(:carve, corners)])
     :point(folder, position) => serve(folder.path(), [request.parse(:point, [position])])
     :ray(folder, from, through) => serve(folder.path(), [request.parse(:ray, [from, through])])
+    :outline(folder, corners) => serve(folder.path(), [request.parse(:outline, corners)])
     :batch(folder) => serve(folder.path(), request.parse_lines(io.read_stdin()))
     :info(folder) => io.write_stdout(level.open(folder.path(), :reading).info())
     :check(folder) => {

@@ -1,18 +1,20 @@
 // What can be asked of a level, and how requests and answers are written.
 import ./level { Level }
 import ./plane { Coordinate, Point, Position, Scaled, Weight }
+import ./polygons { Loop, Piece }
 import ./ray { Ray }
 import ./shape { BadShape, Shape }
 import ./tree { Ground }
 
-pub type Request = stamp(Shape, Ground) | point(Position) | ray(Ray)
+pub type Request = stamp(Shape, Ground) | point(Position) | ray(Ray) | outline(Shape)
 
-pub type Verb = fill | carve | point | ray
+pub type Verb = fill | carve | point | ray | outline
 
 pub table BadRequest | message: LogLine {
-  unknown_verb       | "a line starts with fill, carve, point or ray"
+  unknown_verb       | "a line starts with fill, carve, point, ray or outline"
   bad_position       | "a position is X,Y, with whole numbers from -1000000000 to 1000000000"
   too_few_corners    | "a stamp needs two opposite corners of a box, or three or more of a shape"
+  no_window          | "a window needs two opposite corners of a box, or three or more of a shape"
   not_one_position   | "a point needs one position"
   not_two_positions  | "a ray needs two different positions: its start, and one that it passes"
   unfinished_stamp   | "a stamp needs a newline, to show that it wasn't cut short"
@@ -34,6 +36,10 @@ pub fn parse(verb: Verb, words: [Text]) -> Request {
     :ray => {
       [origin, target] = positions else fail BadRequest.not_two_positions
       :ray(ray.through(origin, target) else fail BadRequest.not_two_positions)
+    }
+    :outline => {
+      if positions.size < 2 { fail BadRequest.no_window }
+      :outline(shape_of(positions))
     }
   }
 }
@@ -84,13 +90,14 @@ fn shape_of(corners: [Position]) -> Shape {
   }
 }
 
-// Adds a line to `answers` if the request is a query.
+// Adds to `answers` if the request is a query.
 pub fn Request.apply(self, take level: Level, edit answers: Text) -> Level {
   match self {
     :stamp(shape, ground) => return level.stamp(shape, ground)
     :point(position) =>
       answers.add(if level.is_solid(position.point()) { "solid\n" } else { "empty\n" })
     :ray(ray) => answers.add(describe_hit(level.first_hit(ray)))
+    :outline(window) => answers.add(describe_outline(level.outline(window)))
   }
 
   level
@@ -98,7 +105,23 @@ pub fn Request.apply(self, take level: Level, edit answers: Text) -> Level {
 
 fn describe_hit(hit: Point?) -> Text {
   point = hit else return "miss\n"
-  "hit {fraction(point.x, point.weight)},{fraction(point.y, point.weight)}\n"
+  "hit {describe_point(point)}\n"
+}
+
+fn describe_outline(pieces: [Piece]) -> Text {
+  var lines = ""
+  for piece in pieces {
+    lines.add("piece {describe_loop(piece.outer)}\n")
+    for hole in piece.holes { lines.add("hole {describe_loop(hole)}\n") }
+  }
+
+  lines + "end\n"
+}
+
+fn describe_loop(corners: Loop) -> Text { corners.map(corner => describe_point(corner)).join(" ") }
+
+fn describe_point(point: Point) -> Text {
+  "{fraction(point.x, point.weight)},{fraction(point.y, point.weight)}"
 }
 
 // In lowest terms, and with no denominator if that's 1.
