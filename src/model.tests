@@ -58,7 +58,7 @@ pub fn first_hit(stamps: [Stamp], origin: Position, target: Position) -> Point? 
   none
 }
 
-fn along(origin: Position, dx: Int, dy: Int, top: Int, bottom: Int) -> Point {
+pub fn along(origin: Position, dx: Int, dy: Int, top: Int, bottom: Int) -> Point {
   Point {
     x: i128(origin.x) * bottom + i128(dx) * top,
     y: i128(origin.y) * bottom + i128(dy) * top,

@@ -1,5 +1,13 @@
 import random
-import ./model
+import ./builder
+import ./cropping
+import ./model { Stamp, box }
+import ./outline
+import ./polygon_model
+import ./region
+import ./polygons
+import ./samples { no_pages, stamped }
+import ./tree { Tree }
 
 fn stamps_in(input: [u8]) -> List<Request> { parse_lines(input).filter(one => one is :stamp(_, _)) }
 
@@ -21,5 +29,79 @@ test "wherever a batch is cut short, each stamp that's read is one that was sent
     }
 
     expect read == sent[..read.size]
+  }
+}
+
+// Small stamps in a small block often meet at single points. Huge ones have the longest fractions.
+table Scene | reach: Int  | size: Int   | count: Int {
+  crumbs    | 3           | 1           | 12
+  crowded   | 5           | 3           | 7
+  huge      | 500_000_000 | 250_000_000 | 5
+}
+
+// Most of the stamps are caves in the block.
+fn Scene.stamps(self, edit rng: random.Rng) -> List<Stamp> {
+  inside = model.random_stamps(edit rng, @count, @reach, @size)
+  [box(-@reach, -@reach, @reach, @reach)]
+    + inside.map(one => Stamp { ..one, ground: if rng.below(4) == 0 { :solid } else { :empty } })
+}
+
+fn Scene.windows(self, edit rng: random.Rng) -> List<List<Position>> {
+  [box(-@reach, -@reach, @reach, @reach).corners, model.random_corners(edit rng, @reach)]
+}
+
+fn pieces_in(branch: Tree, window: [Position]) -> List<Piece> {
+  polygons.of(cropping.crop(branch, shape.polygon(window), no_pages))
+}
+
+test "an outline is the model's, byte for byte" (seed: u64, scene: Scene) {
+  var rng = random.new(seed)
+  stamps = scene.stamps(edit rng)
+  for window in scene.windows(edit rng) {
+    expect describe_outline(pieces_in(stamped(stamps), window))
+      == polygon_model.answer(stamps, window)
+  }
+}
+
+test "a point is solid just when it's in a piece and in none of its holes" (
+  seed: u64,
+  scene: Scene,
+) {
+  var rng = random.new(seed)
+  stamps = scene.stamps(edit rng)
+  for window in scene.windows(edit rng) {
+    pieces = pieces_in(stamped(stamps), window)
+    corners = pieces.flat_map(piece => piece.outer + piece.holes.flat_map(hole => hole))
+    for point in corners + model.grid(3) {
+      around = pieces.count(piece => {
+        polygon_model.encloses(piece.outer, point)
+          and not piece.holes.any(hole => polygon_model.encloses(hole, point))
+      })
+
+      expect around == if polygon_model.is_solid(stamps, window, point) { 1 } else { 0 }
+    }
+  }
+}
+
+fn triangles(stamp: Stamp) -> List<Stamp> {
+  List.filled_by(stamp.corners.size - 2, index => {
+    Stamp { ..stamp, corners: stamp.corners[index..index + 2] + stamp.corners.last_items(1) }
+  })
+}
+
+test "other stamps and rebuilds give the same outline of the same ground" (
+  seed: u64,
+  scene: Scene,
+) {
+  var rng = random.new(seed)
+  stamps = scene.stamps(edit rng)
+  branch = stamped(stamps)
+  edges = outline.of(branch, region.world())
+  rebuilt = if edges.is_empty() { branch } else { builder.build(edges) }
+  restamped = stamped(stamps.flat_map(stamp => triangles(stamp)))
+  for window in scene.windows(edit rng) {
+    expected = describe_outline(pieces_in(branch, window))
+    expect describe_outline(pieces_in(rebuilt, window)) == expected
+    expect describe_outline(pieces_in(restamped, window)) == expected
   }
 }
