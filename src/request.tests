@@ -1,7 +1,7 @@
 import random
 import ./builder
 import ./cropping
-import ./model { Stamp, box }
+import ./model { Stamp, at, box }
 import ./outline
 import ./polygon_model
 import ./region
@@ -61,6 +61,24 @@ test "an outline is the model's, byte for byte" (seed: u64, scene: Scene) {
     expect describe_outline(pieces_in(stamped(stamps), window))
       == polygon_model.answer(stamps, window)
   }
+}
+
+// Up to eight of these triangles meet at a point, so loops touch and tie far more often.
+test "the outline of a mesh with triangles carved out is the model's" (seed: u64) {
+  var rng = random.new(seed), stamps: List<Stamp> = [box(0, 0, 6, 6)]
+  for (x, y) in [(1, 1), (1, 3), (3, 1), (3, 3), (3, 5), (5, 3), (5, 5)] {
+    rim = [(1, 0), (1, 1), (0, 1), (-1, 1), (-1, 0), (-1, -1), (0, -1), (1, -1), (1, 0)].map(
+      ((dx, dy)) => at(x + dx, y + dy)
+    )
+    for index in 0..8 {
+      corners: List<Position> = [at(x, y), rim[index], rim[index + 1]]
+      if rng.below(3) == 0 { stamps.push(Stamp { corners, ground: :empty }) }
+    }
+  }
+
+  window = stamps[0].corners
+  expect describe_outline(pieces_in(stamped(stamps), window))
+    == polygon_model.answer(stamps, window)
 }
 
 test "a point is solid just when it's in a piece and in none of its holes" (
