@@ -2,6 +2,9 @@ import io
 import random
 import system { FakeDisk }
 import ./model { Stamp, at, box }
+import ./plane { Position }
+import ./polygon_model
+import ./request { Request }
 
 with Fs, Disk, FileInfo, FileControl = FakeDisk.new()
 
@@ -45,6 +48,34 @@ test "a level of many pages answers as the model does" {
     target = at(rng.below(12_000), rng.below(200) - 50)
     beam = ray.through(origin, target) else continue
     expect model.are_same(level.first_hit(beam), model.first_hit(stamps, origin, target))
+  }
+}
+
+fn outline_in(window: [Position], unsaved: [Stamp] = []) -> Text {
+  var level = open("level", :reading), answers = ""
+  for stamp in unsaved {
+    level = level.stamp(shape.polygon(stamp.corners), stamp.ground)
+  }
+
+  _ = Request.outline(shape.polygon(window)).apply(level, edit answers)
+  answers
+}
+
+test "an outline is the model's across pages, rebuilds and stamps that aren't saved yet" {
+  set_time_limit(120s)
+  var rng = random.new(each(1, 2))
+  stamps = band(edit rng, 800)
+  create("level")
+  for group in stamps.chunks(50) { commit_stamps(group) }
+  level = open("level", :reading)
+  expect level.pager.page_count() >= 10 and level.record.rebuilds.kept > 0
+
+  for index in 10..790 by 10 {
+    window = model.random_corners(edit rng, 60, at(10 * index, 50))
+    unsaved = [Stamp { corners: model.random_corners(edit rng, 20, window[0]), ground: :empty }]
+    near = stamps[index - 10..index + 10]
+    expect outline_in(window) == polygon_model.answer(near, window)
+    expect outline_in(window, unsaved) == polygon_model.answer(near + unsaved, window)
   }
 }
 
@@ -108,6 +139,9 @@ test "a level in the first format can be read and stamped" {
     if not next.is_empty() { commit_stamps(next) }
     stamps.extend(next)
     expect_ground(stamps, List.filled_by(1200, x => at(x, x % 5).point()))
+    window = box(590, 1, 610, 500).corners
+    near = stamps.filter(one => one.corners[0].x < 610 and one.corners[1].x > 590)
+    expect outline_in(window) == polygon_model.answer(near, window)
   }
 }
 

@@ -299,13 +299,15 @@ test "info counts what the level has" with scenarios {
   })
 }
 
+const sample_queries: List<Text> = ["point cave 1,1", "ray cave 0,0 1,1", "outline cave 0,0 1,1"]
+
 test "damage is reported by every command, and isn't written over" with scenarios {
   number = each(0, 1)
   with_cave(() => {
     var pages = read_file_bytes("cave/pages") else panic("the level has its file")
     pages[number * page.size + 9] ^= 1
     write_file("cave/pages", pages)
-    for command in ["check cave", "point cave 1,1", "ray cave 0,0 1,1", "carve cave 1,1 2,2"] {
+    for command in sample_queries + ["check cave", "carve cave 1,1 2,2"] {
       expect run_command(command) == refusal(3, "page {number} is damaged")
     }
 
@@ -329,7 +331,7 @@ fn restore_page(number: Int, earlier: [u8]) {
 
 fn expect_damage(message: Str) {
   damaged = cave_pages()
-  for command in ["check cave", "info cave", "point cave 1,1", "ray cave 0,0 1,1"] {
+  for command in sample_queries + ["check cave", "info cave"] {
     expect run_command(command) == refusal(3, message)
   }
 
@@ -382,6 +384,32 @@ test "an older header is reported, though the pages below its root have only bee
   })
 }
 
+test "an outline that meets damage prints nothing, and one that's far from it is whole"
+    with scenarios {
+  with_large_cave(() => {
+    sound = cave_pages()
+    page_count = sound.size / page.size
+    near = output("outline cave 0,0 4,99")
+    both = "outline 0,0 4,99\noutline -9,-9 9999,999\n"
+    var answered = 0
+    for number in 1..page_count {
+      var pages = copy sound
+      pages[number * page.size + 9] ^= 1
+      write_file("cave/pages", pages)
+      damage = refusal(3, "page {number} is damaged")
+      expect run_command("batch cave", input: both) == damage
+      outcome = run_command("outline cave 0,0 4,99")
+      if outcome != damage {
+        expect outcome == CommandResult { exit_code: 0, stdout: near }
+        answered += 1
+      }
+    }
+
+    // Only the root's page and one below it lead to the small window.
+    expect answered > 0 and answered >= page_count - 3
+  })
+}
+
 // Between them, these would show a stamp that had reached only some of its pages.
 const readings: List<Text> = [
   "check cave",
@@ -413,6 +441,7 @@ table Concurrent | arguments: Str {
   fill           | "fill cave 40,0 60,30"
   carve          | "carve cave 45,5 55,50"
   ray            | "ray cave 50,99 50,0"
+  outline        | "outline cave 0,0 99,99"
   check          | "check cave"
 }
 
