@@ -33,11 +33,15 @@ test "wherever a batch is cut short, each stamp that's read is one that was sent
 }
 
 // Small stamps in a small block often meet at single points. Huge ones have the longest fractions.
-table Scene | reach: Int  | size: Int   | count: Int {
-  crumbs    | 3           | 1           | 12
-  crowded   | 5           | 3           | 7
-  huge      | 500_000_000 | 250_000_000 | 5
+table Scene | reach: Int    | size: Int     | count: Int {
+  crumbs    | 3             | 1             | 12
+  crowded   | 5             | 3             | 7
+  huge      | 500_000_000   | 250_000_000   | 5
+  whole     | 1_000_000_000 | 1_000_000_000 | 5
 }
+
+// The model's own points wouldn't fit their type over the whole range.
+type ModeledScene = Scene where it != :whole
 
 // Most of the stamps are caves in the block.
 fn Scene.stamps(self, edit rng: random.Rng) -> List<Stamp> {
@@ -54,7 +58,7 @@ fn pieces_in(branch: Tree, window: [Position]) -> List<Piece> {
   polygons.of(cropping.crop(branch, shape.polygon(window), no_pages))
 }
 
-test "an outline is the model's, byte for byte" (seed: u64, scene: Scene) {
+test "an outline is the model's, byte for byte" (seed: u64, scene: ModeledScene) {
   var rng = random.new(seed)
   stamps = scene.stamps(edit rng)
   for window in scene.windows(edit rng) {
