@@ -28,7 +28,8 @@ This has the answer that the program gives today.
   that edge, though the point itself is empty.
 - A ray stops at a corner that it only touches just if that very point is solid. So it can pass
   between two blocks that meet at one empty corner.
-- An outline's time follows what's in and near its window, and not the size of the level.
+- An outline's time follows what's in and near its window, and not the size of the level. Near
+  means in the tree's cells that it overlaps, so a window that many far edges point at is slower.
 - An outline that meets damage prints no part of itself, and nor does the rest of its batch.
 - A branch is lopsided when its height is over 6 plus twice the bits in its count of lines. One that
   has been rebuilt, or couldn't be improved, also has to grow a quarter deeper first.

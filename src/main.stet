@@ -53,6 +53,9 @@ fn answer(folder: Path, requests: [Request]) -> Text {
   claim if succeeds and requests.any(one => one is :stamp(_, _)) { level.Level.commit returned _ }
   claim level.Level.commit.calls.size <= 1
 
+  // Queries alone change nothing.
+  claim if not requests.any(one => one is :stamp(_, _)) { level.Level.commit never called }
+
   // Whoever stamps has the level to themselves.
   claim before journal.open(_, access) {
     (access == :writing) == requests.any(one => one is :stamp(_, _))
