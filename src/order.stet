@@ -70,6 +70,7 @@ proof fn rounding_keeps_order(u: Int, p: Int, q: Weight, v: Int, r: Int, s: Weig
   require is_rounded_down(u, p, q), is_rounded_down(v, r, s)
   claim (u < v) == (p * s < r * q)
 
+  // Fractions that differ do so by at least 1 / (q * s), which is no less than the last place.
   prove q * s <= 1 << 126
   prove u * q * s <= p * s * (1 << 126) < (u + 1) * q * s
   prove v * q * s <= r * q * (1 << 126) < (v + 1) * q * s
