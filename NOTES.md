@@ -1,11 +1,15 @@
 # Notes
 
 ## Open questions
-This has the answer that the program gives today.
+Each has the answer that the program gives today.
 
-- **Does an `outline` at the end of a batch need its newline?** No, since it's a query like the
-  others. Its corners are refused just when a stamp's would be, but only a stamp can do harm if it's
-  cut short.
+- **What's the copy of a level that has a journal?** After a crash or a full disk, `pages` alone may
+  lack a stamp or have half of one, so a copy that matched it byte for byte would break rule 5. The
+  copy is still one file, but with the journal's pages written in. So until the original's next
+  stamp, comparing files can mislead: a fresh copy may differ, and one without that stamp may match.
+- **Should `copy` refuse a level that's damaged anywhere?** It refuses the damage that `info` finds,
+  in the header, the journal, the root's page or the file's length. Other damage is copied as it is,
+  and is reported when the copy's page is read.
 
 ## Rules that must always hold
 1. A point is what the last stamp that covers it made it, and a stamp changes no other point.
@@ -19,6 +23,8 @@ This has the answer that the program gives today.
 8. A point in a window is solid exactly when it's inside a piece of the window's outline and in none
    of that piece's holes, by the rule for edges.
 9. The same ground gives the same outline, byte for byte, whatever stamps and rebuilds made it.
+10. Copying never changes or replaces a level that already exists.
+11. A stamp in a copy never changes the original, and a stamp in the original never changes a copy.
 
 ## Other rules
 - A point that no stamp covers is empty. To carve caves, fill a large box first.
@@ -44,10 +50,15 @@ This has the answer that the program gives today.
 - A batch has no closing line. So if an editor dies between two lines, the stamps that it had sent
   are saved, each of them whole.
 - A batch whose answers can't be printed exits with 1, though its stamps have been saved.
-- `new` refuses a folder that has a file called `pages` or `journal`. No other command makes a
-  level.
+- An `outline` on a batch's last line needs no newline, like any other query.
+- `new` and `copy` refuse a folder that has a file called `pages` or `journal`. No other command
+  makes a level.
+- `copy` takes its turn at the original as a query does. A copy that's killed is whole or missing.
+- A problem with the original is reported before one with the copy's folder, and no folder is made.
+- A copy's file has the permissions of a new level's, so the copy of a read-only level can be
+  stamped.
 - A level's file never shrinks. Freed pages are used again before it grows.
-- Damage is reported and not repaired. Only `check` reads every page that's in use.
+- Damage is reported and not repaired. Only `check` verifies every page that's in use.
 - Checksums have 32 bits, so about one damaged page in four billion passes for a sound one.
 - An older copy of a level is damage only if what's read doesn't fit together. If the header and
   every page that a command reads are from one earlier moment, it answers as of that moment. A lost
