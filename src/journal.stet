@@ -96,6 +96,23 @@ pub fn PageFile.read_in_place(self, number: Number, kind: Kind) -> List<u8> {
   page.unseal(number, kind, image)
 }
 
+// The file's bytes with the journal's pages written in, so that they need no journal beside them.
+pub fn PageFile.contents(self) -> List<u8> {
+  var contents = @file.read_all()
+  for index in 0..@page_count() {
+    (number, start) = (u32(index), index * page.size)
+    if @journal.images.get(number) is some(image) {
+      if image.size != page.size { fail Damage.bad_page(number) }
+      contents.grow_to(start + page.size, 0)
+      contents[start..start + page.size].copy_from(image)
+    } else if contents.size < start + page.size {
+      fail Damage.missing_page(number)
+    }
+  }
+
+  contents
+}
+
 // The change stays in memory until `commit`.
 pub fn PageFile.write(edit self, number: Number, kind: Kind, contents: [u8]) {
   @journal.images[number] = page.seal(number, kind, contents)

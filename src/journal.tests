@@ -80,6 +80,48 @@ test "a file is never created over another, or with another's journal" {
   expect words(2) == ["old", "old"]
 }
 
+fn contents() -> List<u8> { open("level", :reading).contents() }
+
+fn sealed(words: [Text]) -> List<u8> {
+  var pages = List<u8>()
+  for number, word in words { pages.extend(page.seal(u32(number), :nodes, word)) }
+  pages
+}
+
+test "with no journal, the contents are the file's to the last byte" {
+  create_old()
+  tail = each("", "less than a page")
+  Fs.files["level/pages"].extend(tail)
+  expect contents() == Fs.files["level/pages"]
+}
+
+test "after a power cut at any moment, the contents have all of a change or none" {
+  create_old()
+  Disk.power_loss_after = each(0..14)
+  _ = write_all("new", 3) catch _ {}
+  Disk.restart(each(0..10))
+  expect contents()
+    == if words(1) == ["new"] { sealed(["new", "new", "new"]) } else { sealed(["old", "old"]) }
+}
+
+test "the contents have the file's pages that the journal doesn't replace, and none is made up" {
+  create_old()
+  images = Map.of([u32(2), u32(0)], number => (number, page.seal(number, :nodes, "new")))
+  io.save("level/journal", encode(Journal { old_page_count: 2, images }))
+  expect contents() == sealed(["new", "old", "new"])
+
+  size = each(0, page.size, 2 * page.size - 1)
+  Fs.files["level/pages"].truncate(size)
+  expect contents() fails Damage.missing_page(1)
+}
+
+test "a journal's page of the wrong size is reported" {
+  create_old()
+  images = Map.of_pairs([(u32(1), List.filled(each(0, page.size + 1), u8(0)))])
+  io.save("level/journal", encode(Journal { old_page_count: 2, images }))
+  expect contents() fails Damage.bad_page(1)
+}
+
 // Someone who comes after a delay, and keeps the file open for a while.
 data Visit { access: Access, delay: Duration, stay: Duration }
 
