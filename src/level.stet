@@ -35,6 +35,20 @@ pub type Level {
 
 pub fn create(folder: Path) { pager.create(folder, bytes.encode(Record {})) }
 
+// Makes a new level that's the same as this one, in a single file.
+pub fn duplicate(folder: Path, new_folder: Path) {
+  // One folder is unlocked before the other is locked. Otherwise a copy onto itself would wait
+  // forever, and so could two copies that go opposite ways.
+  contents = contents_of(folder)
+  journal.create(new_folder, contents)
+}
+
+fn contents_of(folder: Path) -> List<u8> {
+  original = open(folder, :reading)
+  original.check_header()
+  original.pager.contents()
+}
+
 pub fn open(folder: Path, access: Access) -> Level {
   claim every atlas: Atlas {
     if succeeds { is_fresh(result.cache, atlas) }
@@ -228,10 +242,14 @@ pub fn Level.outline(self, window: Shape) -> List<Piece> {
   polygons.of(cropping.crop(@root, window, link => load(@pager, link)))
 }
 
+// Only the root's page can show that the header is out of date.
+fn Level.check_header(self) {
+  if @record.root is some(link) { _ = load(@pager, link) }
+}
+
 // A line for each fact, as a name and a number.
 pub fn Level.info(self) -> Text {
-  // Only the root's page can show that the header is out of date.
-  if @record.root is some(link) { _ = load(@pager, link) }
+  @check_header()
 
   """
     stamps {@record.stamps}

@@ -10,6 +10,7 @@ import ./shape { BadShape }
 // Carves and fills a level of solid and empty ground. LEVEL is a folder, and a position is X,Y.
 type Command =
   | new(level: cli.File)  // make a level that's all empty
+  | copy(level: cli.File, new: cli.File)  // make a level in the folder NEW that's a copy of LEVEL
   | fill(level: cli.File, corners: List<Text>)  // make a convex shape solid
   | carve(level: cli.File, corners: List<Text>)  // make a convex shape empty
   | point(level: cli.File, position: Text)  // say whether a point is solid
@@ -31,6 +32,7 @@ claim never uses files except [files.read, journal.create, journal.open, journal
 fn run(command: Command) {
   match command {
     :new(folder) => level.create(folder.path())
+    :copy(folder, new_folder) => level.duplicate(folder.path(), new_folder.path())
     :fill(folder, corners) => serve(folder.path(), [request.parse(:fill, corners)])
     :carve(folder, corners) => serve(folder.path(), [request.parse(:carve, corners)])
     :point(folder, position) => serve(folder.path(), [request.parse(:point, [position])])

@@ -307,7 +307,7 @@ test "damage is reported by every command, and isn't written over" with scenario
     var pages = read_file_bytes("cave/pages") else panic("the level has its file")
     pages[number * page.size + 9] ^= 1
     write_file("cave/pages", pages)
-    for command in sample_queries + ["check cave", "carve cave 1,1 2,2"] {
+    for command in sample_queries + ["check cave", "copy cave spare", "carve cave 1,1 2,2"] {
       expect run_command(command) == refusal(3, "page {number} is damaged")
     }
 
@@ -331,7 +331,7 @@ fn restore_page(number: Int, earlier: [u8]) {
 
 fn expect_damage(message: Str) {
   damaged = cave_pages()
-  for command in sample_queries + ["check cave", "info cave"] {
+  for command in sample_queries + ["check cave", "info cave", "copy cave spare"] {
     expect run_command(command) == refusal(3, message)
   }
 
@@ -452,4 +452,81 @@ test "two commands at once act as if one ran after the other" with scenarios {
     "info cave",
     "ray cave 50,99 50,0",
   ]))
+}
+
+test "a copy and its original are stamped apart" with scenarios {
+  with_new_cave(() => {
+    expect output("batch cave", "fill 0,0 100,10\ncarve 40,10 50,3 60,10\ncarve 10,2 20,6\n") == ""
+    expect output("copy cave kept/monday") == ""
+    outline = "outline -10,-10 110,20\n"
+    carved = "empty\npiece 0,0 30,0 30,10 0,10\nhole 10,2 10,6 20,6 20,2\nend\n"
+    expect output("batch cave", "carve 30,0 100,10\npoint 50,2\n{outline}") == carved
+
+    script = "point 50,2\nray 45,50 45,49\n{outline}fill 10,2 20,6\npoint 15,4\n"
+    expect output("batch kept/monday", script) == """
+      solid
+      hit 45,13/2
+      piece 0,0 100,0 100,10 60,10 50,3 40,10 0,10
+      hole 10,2 10,6 20,6 20,2
+      end
+      solid
+
+      """
+    expect run_command("copy kept/monday cave") == refusal(1, "\"cave\": it already exists")
+    expect output("batch cave", "point 15,4\n{outline}") == carved
+  })
+}
+
+// The names in a folder, or none if it's missing.
+fn names_in(folder: Path) -> List<Text>? {
+  scenarios.main_host()
+    .run_function(() => if io.exists(folder) { io.list_names(folder) } else { none })
+}
+
+test "a copy is the file of pages alone, and other files stay where they are" with scenarios {
+  with_large_cave(() => {
+    expect output("carve cave -9,-9 1100,999") == ""  // Free pages are copied too.
+    write_file("cave/notes.txt", "Dig here")
+    write_file("spare/map.txt", "North")
+    before = cave_pages()
+    expect output("copy cave spare") == ""
+    expect read_file_bytes("spare/pages") == before and cave_pages() == before
+    expect names_in("cave") == ["notes.txt", "pages"] and names_in("spare") == ["map.txt", "pages"]
+    expect read_file_bytes("spare/map.txt") == "North".bytes
+  })
+}
+
+test "a copy can be copied in its turn, and its counts carry on" with scenarios {
+  with_new_cave(() => {
+    expect output("batch cave", posts(0, each(0, 400))) == ""
+    expect output("copy cave spare") == "" and output("copy spare cave/inner") == ""
+    expect output("batch cave", posts(400, 500)) == ""
+    expect output("batch cave/inner", posts(400, 500)) == ""
+    expect output("info cave/inner") == output("info cave") and output("check cave/inner") == "ok\n"
+  })
+}
+
+test "a copy is refused wherever a new level would be, and in the same words" with scenarios {
+  with_cave(() => {
+    expect output("new other") == ""
+    for path in ["diary/journal", "book/pages", "file"] { write_file(path, "Dear diary") }
+    before = (cave_pages(), read_file_bytes("other/pages"))
+    for folder in ["cave", "./cave/", "other", "diary", "book", "file", "file/a", "cave/pages"] {
+      outcome = run_command("copy cave {folder}")
+      expect outcome.exit_code == 1 and outcome == run_command("new {folder}")
+    }
+
+    expect (cave_pages(), read_file_bytes("other/pages")) == before
+    expect names_in("diary") == ["journal"] and read_file_bytes("book/pages") == "Dear diary".bytes
+  })
+}
+
+test "no folder is made for a copy of a level that's missing or damaged" with scenarios {
+  with_cave(() => {
+    expect run_command("copy nowhere other") == refusal(1, "there's no level at nowhere")
+    expect run_command("copy nowhere nowhere") == refusal(1, "there's no level at nowhere")
+    write_file("cave/journal", "Dear diary")
+    expect run_command("copy cave other") == refusal(3, "{Damage.bad_journal}")
+    expect names_in("other") is none and names_in("nowhere") is none
+  })
 }

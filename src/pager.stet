@@ -54,6 +54,7 @@ pub fn open(folder: Path, access: Access) -> Pager {
 pub fn Pager.record(self) -> [u8] { @header.record }
 pub fn Pager.page_count(self) -> Number { @header.page_count }
 pub fn Pager.free_count(self) -> Number { @header.free_count }
+pub fn Pager.contents(self) -> List<u8> { @file.contents() }
 
 pub fn Pager.read(self, number: Number) -> List<u8> { @file.read(number, :nodes) }
 
