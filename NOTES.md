@@ -10,6 +10,9 @@ Each has the answer that the program gives today.
 - **Should `copy` refuse a level that's damaged anywhere?** It refuses the damage that `info` finds,
   in the header, the journal, the root's page or the file's length. Other damage is copied as it is,
   and is reported when the copy's page is read.
+- **May `copy` look at the folders around NEW?** It doesn't, since the program may only reach the
+  folders that it's given. So rule 10 has a gap, as `new` has: a NEW at or below `OTHER/journal`
+  stops the level OTHER from opening until that folder is moved. For the original, that's refused.
 
 ## Rules that must always hold
 1. A point is what the last stamp that covers it made it, and a stamp changes no other point.
@@ -57,6 +60,7 @@ Each has the answer that the program gives today.
 - A problem with the original is reported before one with the copy's folder, and no folder is made.
 - A copy's file has the permissions of a new level's, so the copy of a read-only level can be
   stamped.
+- NEW can't be reached through a symbolic link that's inside LEVEL and leads out of it.
 - A level's file never shrinks. Freed pages are used again before it grows.
 - Damage is reported and not repaired. Only `check` verifies every page that's in use.
 - Checksums have 32 bits, so about one damaged page in four billion passes for a sound one.

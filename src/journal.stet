@@ -43,6 +43,12 @@ pub fn create(folder: Path, images: [u8]) {
   io.save_new("{folder}/pages", images)
 }
 
+// Fails if making `other` would put a folder where the journal goes, so that `open` would fail from
+// then on. It's the same failure that `create` has there while the journal exists.
+pub fn keep_name_free(folder: Path, other: Path) {
+  if io.is_within(other, "{folder}/journal") { fail io.error(other, :not_folder) }
+}
+
 pub fn open(folder: Path, access: Access) -> PageFile {
   // Nothing is read before the lock is held, and a writer doesn't share it.
   claim before io.read(_, _) { io.lock returned _ }

@@ -530,3 +530,12 @@ test "no folder is made for a copy of a level that's missing or damaged" with sc
     expect names_in("other") is none and names_in("nowhere") is none
   })
 }
+
+test "a copy can't take the name of its original's journal" with scenarios {
+  folder = each("cave/journal", "./cave/journal/monday")
+  with_cave(() => {
+    expect run_command("copy cave {folder}") == refusal(1, "\"{folder}\": it isn't a folder")
+    expect names_in("cave") == ["pages"] and output("point cave 1,1") == "solid\n"
+    expect output("copy cave cave/journals") == "" and output("copy cave journal/monday") == ""
+  })
+}
