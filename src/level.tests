@@ -246,3 +246,77 @@ test "a copy that's taken during a stamp never mixes the ground before and after
     }
   }
 }
+
+// The names and bytes of the level's files.
+fn level_files() -> List<(Text, List<u8>)> {
+  io.list_names("level").map(name => (copy name, io.read("level/{name}")))
+}
+
+// The level's copy has to be the one file `pages`, and the level has to stay as it is.
+fn expect_copy(pages: [u8]) {
+  before = level_files()
+  duplicate("level", "spare")
+  expect level_files() == before
+  expect io.list_names("spare") == ["pages"] and io.read("spare/pages") == pages
+}
+
+test "after a power cut at any moment of a stamp, a copy has the stamp just if its original does" {
+  set_time_limit(120s)
+  create("level")
+  commit_stamps(List.filled_by(150, i => post(i, 10 + i)))
+  before = io.read("level/pages")
+  change = [box(-9, 3, 9999, 6, :empty)]
+  commit_stamps(change)
+  after = io.read("level/pages")
+  expect after.size > before.size
+
+  io.save("level/pages", before)
+  io.sync("level")
+  Disk.power_loss_after = each(0..16)
+  is_saved = {
+    _ = open("level", :writing).stamp(shape.polygon(change[0].corners), :empty).commit()
+    true
+  } catch _ {
+    false
+  }
+
+  Disk.restart(each(0..10))
+  has_stamp = open("level", :reading).record.stamps == 151
+  expect has_stamp or not is_saved
+  expect_copy(if has_stamp { after } else { before })
+}
+
+test "a copy has a stamp that only reached the journal, even in the first format" {
+  create("level")
+  io.save("level/journal", first_journal)
+  duplicate("level", "spare")
+  var spare = open("spare", :reading)
+  spare.check()
+  expect spare.is_solid(at(1, 1).point()) and spare.info() == open("level", :reading).info()
+}
+
+test "a copy doesn't hide a journal that was made for another version of the pages" {
+  create("level")
+  commit_stamps([box(7, 7, 9, 9)])
+  commit_stamps([box(1, 7, 3, 9)])
+  io.save("level/journal", first_journal)
+  expect duplicate("level", "spare") fails Damage.bad_journal
+  expect not io.exists("spare")
+}
+
+test "a level in the first format is copied as it is" {
+  io.make_folders("level")
+  io.save("level/pages", first_format)
+  expect_copy(first_format)
+}
+
+test "damage below the root's page is copied, and is found in the copy" {
+  create("level")
+  commit_stamps(List.filled_by(400, i => post(i, 10 + i)))
+  level = open("level", :reading)
+  root = level.record.root else panic("the level has stamps")
+  below = load(level.pager, root).links()[0].page
+  Fs.files["level/pages"][Int(below) * page.size + 9] ^= 1
+  expect_copy(io.read("level/pages"))
+  expect open("spare", :reading).check() fails Damage.bad_page(below)
+}

@@ -539,3 +539,41 @@ test "a copy can't take the name of its original's journal" with scenarios {
     expect output("copy cave cave/journals") == "" and output("copy cave journal/monday") == ""
   })
 }
+
+test "whatever fails, a copy is whole or missing, and its original is as it was" with scenarios {
+  with_cave(() => check_all_or_nothing("copy cave kept/spare", reads: [
+    "check kept/spare",
+    "outline kept/spare 0,0 99,99",
+    "check cave",
+    "info cave",
+  ]))
+}
+
+table Rival      | arguments: Str {
+  stamp_original | "carve cave 45,5 55,50"
+  stamp_copy     | "carve spare 45,5 55,50"
+  make_level     | "new spare"
+  copy_another   | "copy other spare"
+  copy_the_copy  | "copy spare cave"
+}
+
+test "a copy and another command at once act as if one ran after the other" with scenarios {
+  set_time_limit(120s)
+  (copying, rival) = ("copy cave spare", each(Rival.all).arguments)
+  (first, second) = each((copying, rival), (rival, copying))
+  with_cave(() => {
+    expect output("new other") == "" and output("fill other 1,1 2,2") == ""
+    check_concurrent(first, second, reads: [
+      "check spare",
+      "outline spare 0,0 99,99",
+      "outline cave 0,0 99,99",
+    ])
+  })
+}
+
+test "two copies that go opposite ways don't wait for each other" with scenarios {
+  with_cave(() => {
+    expect output("new other") == ""
+    check_concurrent("copy cave other", "copy other cave", reads: ["info cave", "info other"])
+  })
+}
