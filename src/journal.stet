@@ -35,6 +35,7 @@ pub type Saved = in_place | in_journal(io.Error)
 pub fn create(folder: Path, images: [u8]) {
   // Whatever the folder holds is someone's, so nothing is removed or replaced.
   claim never uses files except [files.read, io.make_folders, io.lock, io.save_new]
+  claim if succeeds { io.save_new(data: images) returned _ }
 
   io.make_folders(folder)
   _lock = io.lock("{folder}/")
@@ -104,8 +105,33 @@ pub fn PageFile.read_in_place(self, number: Number, kind: Kind) -> List<u8> {
 
 // The file's bytes with the journal's pages written in, so that they need no journal beside them.
 pub fn PageFile.contents(self) -> List<u8> {
+  // With no journal, they're just the file's bytes.
+  claim if succeeds and @journal.images.is_empty() {
+    any io.File.read_all(_, _) returned in_place { result == in_place }
+  }
+
+  // No page of a change that has been committed is left out.
+  claim if succeeds {
+    every number: Number, at: Int {
+      if number < @page_count()
+          and 0 <= at < page.size
+          and @journal.images.get(number) is some(image) {
+        result.get(Int(number) * page.size + at) == image.get(at)
+      }
+    }
+  }
+
+  // No page is cut short, and every other byte is the file's.
+  claim if succeeds { result.size >= @page_count() * page.size }
+  claim if succeeds {
+    any io.File.read_all(_, _) returned in_place { @differs_only_in_journal(result, in_place) }
+  }
+
   var contents = @file.read_all()
+  spec as_read = contents
   for index in 0..@page_count() {
+    invariant contents.size >= index * page.size and @differs_only_in_journal(contents, as_read)
+
     (number, start) = (u32(index), index * page.size)
     if @journal.images.get(number) is some(image) {
       if image.size != page.size { fail Damage.bad_page(number) }
@@ -117,6 +143,13 @@ pub fn PageFile.contents(self) -> List<u8> {
   }
 
   contents
+}
+
+spec fn PageFile.differs_only_in_journal(self, contents: [u8], in_place: [u8]) -> Bool {
+  every at in 0..contents.size {
+    in_place.get(at) == contents[at]
+      or (Number.of(at / page.size) is some(number) and @journal.images.has(number))
+  }
 }
 
 // The change stays in memory until `commit`.

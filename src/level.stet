@@ -37,6 +37,17 @@ pub fn create(folder: Path) { pager.create(folder, bytes.encode(Record {})) }
 
 // Makes a new level that's the same as this one, in a single file.
 pub fn duplicate(folder: Path, new_folder: Path) {
+  // The original is only opened to read, and the copy is made as a new level is.
+  claim never uses files except [files.read, journal.open, journal.create]
+  claim before journal.open(_, access) { access == :reading }
+
+  // Nothing is made until the original has been read, and what's saved is what was read.
+  claim before journal.create(_, saved) {
+    any journal.PageFile.contents(_) returned read_bytes { read_bytes == saved }
+  }
+
+  claim if succeeds { journal.create returned _ }
+
   // One folder is unlocked before the other is locked. Otherwise a copy onto itself would wait
   // forever, and so could two copies that go opposite ways.
   contents = contents_of(folder)
