@@ -60,3 +60,77 @@ NOTES.md names each of these gaps. Each was reproduced, and could hurt a user.
   a warning, though `check` found damage.
 - **A batch that can't print its answers exits 1 with its stamps saved,** so an editor may take
   them for lost.
+
+## 2027-01-09, a second look
+
+The program is the same as in the review above. Tried, with the built program:
+- 2,625 runs of `fill` and `copy`, each with a real file call made to fail or be killed, by
+  `strace`. Every stamp and copy was whole or missing.
+- Four long-lived levels: 67,000 commands and 16 million stamps, with kills and full disks on top of
+  earlier ones. About 680 times, `check` passed and the outline matched a level that had no faults.
+- 28 more patterns of 4,000 stamps, and 27 of them at 40,000, such as turning squares, dragged
+  brushes and strata. None panicked. The slowest was 40,000 nested rings, at 130 s.
+- Several stamps and queries waiting at once, and a link or a folder that's switched during a batch.
+- Odd text in a batch, closed streams, Ctrl-C, `..` after a link, and a level and a crash's journal
+  from a build of the first version.
+
+Not tried: sharing a level between two accounts.
+
+### Bugs
+
+The first two use `posts` from the review above.
+
+**1. Pointing a link at another level during a batch can lose that level's stamp, or ruin it.**
+
+    ground new cave; ground new hill; ln -s cave current
+    ground fill hill -9,-9 -5,-5
+    strace -o /dev/null -e inject=pwrite64:error=ENOSPC:when=2 \
+      ground carve hill -9,-9 -5,-5          # a full disk: exits 0, saved in the journal
+    ground point hill -7,-7                  # empty
+    ground batch current < posts & sleep 1
+    ln -sfn hill current                     # switch to the other level
+    wait; ground point hill -7,-7
+
+- Right: `empty`. The carve succeeded, so it's never lost (rule 5), and the batch was for `cave`.
+- Seen: `solid`, and `check` says `ok`. The batch exits 0 with no warning, and its stamps are in
+  `cave`, but `hill/journal` is gone.
+- If the carve was killed instead (`signal=KILL:when=3`), `hill` passes `check` before the batch.
+  After it, `point`, `fill`, `check` and `copy` exit 3 with "page 1 is damaged", and there's no
+  journal left to mend it from.
+- If neither level has a journal, and the batch is killed as it saves (`signal=KILL:when=50`), both
+  levels exit 3. `cave` has half a change, and its journal is in `hill`.
+- This is close to bug 1 above, but no level is removed or replaced, which is all that README.md
+  warns of, and the level that's harmed can't be got back. Swapping folders with `mv` during the
+  batch loses the carve too.
+
+**2. A query can get ahead of a stamp that was already waiting.** No level is harmed.
+
+    ground new pit
+    ground batch pit < posts & sleep 1
+    ground point pit 0,0 > /dev/null & sleep 1
+    ground fill pit -9,-9 -5,-5 & sleep 1
+    ground point pit -7,-7
+
+- Right: `solid`. NOTES.md says that a stamp waits for the queries that have begun, "and later ones
+  wait for that stamp".
+- Seen: `empty`, in four runs of four. Without the first `point`, it's `solid`.
+
+**3. A batch whose lines end in a carriage return alone can be dropped without a word.** It's small,
+since few editors write such files.
+
+    ground new den; printf '# floor\rfill 0,0 5,5\rpoint 1,1\r' | ground batch den
+
+- Right: `solid`, or else exit code 2, which the same lines get without the comment.
+- Seen: it exits 0, prints nothing and stamps nothing. Lines that end in CR LF work.
+
+### For the owner to decide
+
+Each was reproduced. NOTES.md names the first three, and the review above didn't list them.
+- **An editor that dies between two lines has half its batch saved.** It was moving a block, and had
+  sent the `carve` but not the `fill`. The batch exited 0 and the block was gone, with no undo.
+- **Removing a journal can lose a saved stamp unnoticed.** After a full disk, and `rm journal`, the
+  carved point was `solid` again and `check` said `ok`.
+- **A curve under a billionth of a unit across takes minutes.** 2,000 carved triangles took 156 s,
+  and left a tree 2,002 lines deep. Their corners had to be worked out for the purpose.
+- **A stamp can exit 1 though it landed,** if syncing the folder fails (`strace -e
+  inject=fsync:error=EIO:when=2`). So can a copy. Only `info` shows that it did.
