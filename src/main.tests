@@ -106,6 +106,20 @@ test "a batch with a bad line changes nothing" with scenarios {
   })
 }
 
+test "a line that goes on after a carriage return is a bad line, even in a comment" with scenarios {
+  problem = "a carriage return can't end a line by itself, so only white space may follow one"
+  with_new_cave(() => {
+    expect run_command("batch cave", input: "# floor\rfill 0,0 5,5\rpoint 1,1\r")
+      == refusal(2, "line 1: {problem}")
+    hidden_carve = "fill 0,0 9,9\r\nfill 20,0 25,5 # ledge\rcarve 0,0 2,2\n"
+    expect run_command("batch cave", input: hidden_carve) == refusal(2, "line 2: {problem}")
+    expect run_command("batch cave", input: "fill 0,0\r5,5\n") == refusal(2, "line 1: {problem}")
+
+    script = "point 1,1\r\npoint 21,1\r\n# floor\r\nfill 0,0 5,5\r \r\npoint 1,1\r"
+    expect output("batch cave", script) == "empty\nempty\nsolid\n"
+  })
+}
+
 test "a stamp isn't made if its editor died while sending it" with scenarios {
   with_cave(() => {
     // The last corner of this square never came, and the rest make a triangle.
