@@ -32,6 +32,32 @@ test "wherever a batch is cut short, each stamp that's read is one that was sent
   }
 }
 
+test "however its lines end, a batch is read whole or is refused at the right line" (seed: u64) {
+  var rng = random.new(seed), input = "", sent = List<Request>(), number = 1
+  var is_mid_line = false, bad_line: Int? = none
+  for x in 0..rng.below(6) {
+    request = ["fill {x},0 9,9", "point {x},1", ""][rng.below(3)]
+    line = request + ["", " ", "#", " # a note"][rng.below(4)]
+    ending = ["\n", "\r\n", "\r", "\r\r\n", "\r \t\n", "\n\r"][rng.below(6)]
+    input.add(line + ending)
+    if request != "" {
+      sent.push(parse_words(request.words().map(word => copy word)))
+    }
+
+    if is_mid_line and not line.is_blank() { bad_line = bad_line else number }
+    if ending.has('\n') { number += 1 }
+    is_mid_line = not ending.ends_with("\n")
+  }
+
+  read = parse_lines(input + "\n") catch e {
+    expect e.number == bad_line
+    return
+  }
+
+  expect read == sent
+  expect bad_line is none
+}
+
 // Small stamps in a small block often meet at single points. Huge ones have the longest fractions.
 table Scene | reach: Int    | size: Int     | count: Int {
   crumbs    | 3             | 1             | 12
