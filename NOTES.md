@@ -28,6 +28,7 @@ Each has the answer that the program gives today.
 9. The same ground gives the same outline, byte for byte, whatever stamps and rebuilds made it.
 10. Copying never changes or replaces a level that already exists.
 11. A stamp in a copy never changes the original, and a stamp in the original never changes a copy.
+12. No line of a batch that exits 0 was silently skipped.
 
 ## Other rules
 - A point that no stamp covers is empty. To carve caves, fill a large box first.

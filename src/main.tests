@@ -107,7 +107,7 @@ test "a batch with a bad line changes nothing" with scenarios {
 }
 
 test "a line that goes on after a carriage return is a bad line, even in a comment" with scenarios {
-  problem = "a carriage return can't end a line by itself, so only white space may follow one"
+  problem = "a carriage return can only have white space after it on its line"
   with_new_cave(() => {
     expect run_command("batch cave", input: "# floor\rfill 0,0 5,5\rpoint 1,1\r")
       == refusal(2, "line 1: {problem}")

@@ -18,6 +18,7 @@ pub table BadRequest | message: LogLine {
   not_one_position   | "a point needs one position"
   not_two_positions  | "a ray needs two different positions: its start, and one that it passes"
   unfinished_stamp   | "a stamp needs a newline, to show that it wasn't cut short"
+  carriage_return    | "a carriage return can only have white space after it on its line"
 }
 
 pub fn parse(verb: Verb, words: [Text]) -> Request {
@@ -52,6 +53,12 @@ pub fn parse_lines(input: [u8]) -> List<Request> {
   var requests = List<Request>(), number = 0
   for line in input.split('\n') {
     number += 1
+
+    // Its writer may have meant what follows as another line, which a comment would swallow.
+    if line.cut('\r').1 is some(rest) and not rest.trim().is_empty() {
+      fail BadLine { number, problem: BadRequest.carriage_return.message }
+    }
+
     words = line.cut('#').0.words().map(word => word.utf8_lossy())
     if words.is_empty() { continue }
     request = parse_words(words) catch e {
