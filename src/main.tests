@@ -554,6 +554,28 @@ test "a copy can't take the name of its original's journal" with scenarios {
   })
 }
 
+fn journal_refusal(folder: Str) -> CommandResult {
+  refusal(1, "can't make a level at {folder}: the name \"journal\" is kept for a level's own file")
+}
+
+test "a new level can't take the name of another level's journal" with scenarios {
+  (command, folder) = (each("new", "copy cave"), each("other/journal", "other/journal/deep"))
+  with_cave(() => {
+    expect output("new other") == ""
+    outcome = run_command("{command} {folder}")
+    expect output("point other 1,1") == "empty\n" and names_in("other") == ["pages"]
+    expect outcome == journal_refusal(folder)
+  })
+}
+
+test "a level that's already below a folder called journal works as any other" with scenarios {
+  with_cave(() => {
+    write_file("journal/old/pages", cave_pages())
+    expect output("carve journal/old 0,0 5,5") == "" and output("copy journal/old spare") == ""
+    expect output("batch spare", "point 1,1\npoint 6,6\n") == "empty\nsolid\n"
+  })
+}
+
 test "whatever fails, a copy is whole or missing, and its original is as it was" with scenarios {
   with_cave(() => check_all_or_nothing("copy cave kept/spare", reads: [
     "check kept/spare",
