@@ -1,4 +1,5 @@
 // These tests run the real main on a simulated machine.
+import file_details
 import random
 import server/scenarios {
   CommandResult, check_all_or_nothing, check_concurrent, read_file_bytes, run_command, write_file,
@@ -565,6 +566,38 @@ test "a new level can't take the name of another level's journal" with scenarios
     outcome = run_command("{command} {folder}")
     expect output("point other 1,1") == "empty\n" and names_in("other") == ["pages"]
     expect outcome == journal_refusal(folder)
+  })
+}
+
+// Runs `f` as a person at the machine would, with no regard for the levels' locks.
+fn by_hand<E>(f: fn() fails E) {
+  scenarios.main_host().run_function(() => f() catch _ { panic("by hand") })
+}
+
+fn all_paths() -> List<Text> {
+  scenarios.main_host().run_function(() => io.walk(".", _ => true).map(entry => copy entry.name))
+}
+
+test "wherever a level is made, the others still work" (seed: u64) with scenarios {
+  var rng = random.new(seed)
+  names = ["cave", "other", "journal", "journals", "pages", "to_other", "to_journal"]
+  parts = List.filled_by(1 + rng.below(3), _ => copy names[rng.below(names.size)])
+  (command, folder) = (["new", "copy cave"][rng.below(2)], parts.join("/"))
+  with_cave(() => {
+    expect output("new other") == "" and output("new cave/other") == ""
+    by_hand(() => {
+      file_details.make_symlink("other", "to_other")
+      file_details.make_symlink("other/journal", "to_journal")
+    })
+
+    before = all_paths()
+    outcome = run_command("{command} {folder}")
+    if outcome.exit_code != 0 { expect outcome.exit_code == 1 and all_paths() == before }
+    for level in ["cave", "other", "cave/other"] {
+      expect output("batch {level}", "fill -9,-9 0,0\npoint -1,-1\n") == "solid\n"
+    }
+
+    expect (outcome == journal_refusal(folder)) == parts.has("journal")
   })
 }
 
