@@ -10,9 +10,6 @@ Each has the answer that the program gives today.
 - **Should `copy` refuse a level that's damaged anywhere?** It refuses the damage that `info` finds,
   in the header, the journal, the root's page or the file's length. Other damage is copied as it is,
   and is reported when the copy's page is read.
-- **May `copy` look at the folders around NEW?** It doesn't, since the program may only reach the
-  folders that it's given. So rule 10 has a gap, as `new` has: a NEW at or below `OTHER/journal`
-  stops the level OTHER from opening until that folder is moved. For the original, that's refused.
 
 ## Rules that must always hold
 1. A point is what the last stamp that covers it made it, and a stamp changes no other point.
@@ -29,6 +26,7 @@ Each has the answer that the program gives today.
 10. Copying never changes or replaces a level that already exists.
 11. A stamp in a copy never changes the original, and a stamp in the original never changes a copy.
 12. No line of a batch that exits 0 was silently skipped.
+13. Making a level never stops another from opening.
 
 ## Other rules
 - A point that no stamp covers is empty. To carve caves, fill a large box first.

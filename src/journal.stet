@@ -27,6 +27,13 @@ pub type Access = reading | writing
 pub type PageFile { folder: Path, lock: io.Lock, file: io.File, journal: Journal }
 
 pub data NoLevel { folder: Text }
+pub data NamedJournal { folder: Text }
+
+pub NamedJournal is Shown {
+  fn text(self) -> LogLine {
+    "can't make a level at {@folder}: the name \"journal\" is kept for a level's own file"
+  }
+}
 
 // Where a change that has been committed is. Either way, it will survive a crash.
 pub type Saved = in_place | in_journal(io.Error)
@@ -37,17 +44,13 @@ pub fn create(folder: Path, images: [u8]) {
   claim never uses files except [files.read, io.make_folders, io.lock, io.save_new]
   claim if succeeds { io.save_new(data: images) returned _ }
 
+  // A folder in the place of another level's journal would stop that level from opening.
+  if folder.display().split('/').has("journal") { fail NamedJournal { folder: "{folder}" } }
   io.make_folders(folder)
   _lock = io.lock("{folder}/")
   if io.exists("{folder}/pages") { fail io.error(folder, :exists) }
   if io.exists("{folder}/journal") { fail io.error("{folder}/journal", :exists) }
   io.save_new("{folder}/pages", images)
-}
-
-// Fails if making `other` would put a folder where the journal goes, so that `open` would fail from
-// then on. It's the same failure that `create` has there while the journal exists.
-pub fn keep_name_free(folder: Path, other: Path) {
-  if io.is_within(other, "{folder}/journal") { fail io.error(other, :not_folder) }
 }
 
 pub fn open(folder: Path, access: Access) -> PageFile {

@@ -51,7 +51,6 @@ pub fn duplicate(folder: Path, new_folder: Path) {
   // One folder is unlocked before the other is locked. Otherwise a copy onto itself would wait
   // forever, and so could two copies that go opposite ways.
   contents = contents_of(folder)
-  journal.keep_name_free(folder, new_folder)
   journal.create(new_folder, contents)
 }
 

@@ -1,7 +1,7 @@
 // The command that drives the engine. README.md describes it.
 import cli
 import io
-import ./journal { NoLevel }
+import ./journal { NamedJournal, NoLevel }
 import ./level
 import ./page { Damage }
 import ./request { BadLine, BadRequest, Request }
@@ -79,6 +79,7 @@ fn main() -> u8 {
     return match e {
       io.Error(problem) => io.report(exit_failed, "ground: {problem}")
       NoLevel(missing) => io.report(exit_failed, "ground: there's no level at {missing.folder}")
+      NamedJournal(problem) => io.report(exit_failed, "ground: {problem}")
       BadRequest(problem) => io.report(exit_bad_request, "ground: {problem.message}")
       BadShape(problem) => io.report(exit_bad_request, "ground: {problem.message}")
       BadLine(line) => io.report(exit_bad_request, "ground: line {line.number}: {line.problem}")

@@ -549,9 +549,10 @@ test "no folder is made for a copy of a level that's missing or damaged" with sc
 test "a copy can't take the name of its original's journal" with scenarios {
   folder = each("cave/journal", "./cave/journal/monday")
   with_cave(() => {
-    expect run_command("copy cave {folder}") == refusal(1, "\"{folder}\": it isn't a folder")
+    expect run_command("copy cave {folder}") == journal_refusal(folder)
     expect names_in("cave") == ["pages"] and output("point cave 1,1") == "solid\n"
-    expect output("copy cave cave/journals") == "" and output("copy cave journal/monday") == ""
+    expect output("copy cave cave/journals") == ""
+    expect run_command("copy cave journal/monday") == journal_refusal("journal/monday")
   })
 }
 
