@@ -75,6 +75,19 @@ test "a level is never made by accident, or over another" with scenarios {
   })
 }
 
+test "a path that ends in a dot means the folder before it" with scenarios {
+  ending = each("/.", "/./", "/./.", "//.")
+  scenarios.run(main, autostart: false, () => {
+    expect output("new cave{ending}") == "" and output("fill cave{ending} 0,0 5,5") == ""
+    expect output("copy cave{ending} kept/spare{ending}") == ""
+    expect output("batch kept/spare{ending}", "point 1,1\ncarve 0,0 2,2\n") == "solid\n"
+    expect output("point kept/spare 1,1") == "empty\n" and output("point cave 1,1") == "solid\n"
+    expect output("info cave{ending}") == output("info cave")
+    expect output("check cave{ending}") == "ok\n"
+    expect run_command("new cave{ending}").exit_code == 1
+  })
+}
+
 test "a new level doesn't destroy a file that's in its way" with scenarios {
   name = each("journal", "pages")
   scenarios.run(main, autostart: false, () => {
