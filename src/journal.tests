@@ -1,3 +1,4 @@
+import file_details
 import random
 import system { FakeDisk }
 import tasks
@@ -56,6 +57,23 @@ test "a change that's stuck in the journal goes out with the next one" {
   Fs.free_bytes = 1 << 20
   expect write_all("last", 1) == :in_place
   expect words(3) == ["last", "new", "new"]
+}
+
+test "switching a link during a change doesn't lose another level's change" {
+  create_old()
+  Fs.free_bytes = 3 * page.size + 500
+  expect write_all("new", 3) is :in_journal(_)
+  Fs.free_bytes = 1 << 20
+
+  create("cave", page.seal(0, :nodes, "old"))
+  file_details.make_symlink("cave", "current")
+  var file = open("current", :writing)
+  io.remove("current")
+  file_details.make_symlink("level", "current")
+  file.write(0, :nodes, "cave")
+  expect file.commit() == :in_place
+  expect words(3) == ["new", "new", "new"]
+  expect io.read("cave/pages") == page.seal(0, :nodes, "cave")
 }
 
 test "a damaged journal is reported, and not skipped" {
