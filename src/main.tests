@@ -4,6 +4,7 @@ import random
 import server/scenarios {
   CommandResult, check_all_or_nothing, check_concurrent, read_file_bytes, run_command, write_file,
 }
+import sim
 import ./model { Stamp }
 
 fn with_new_cave(scene: fn()) {
@@ -658,5 +659,128 @@ test "two copies that go opposite ways don't wait for each other" with scenarios
   with_cave(() => {
     expect output("new other") == ""
     check_concurrent("copy cave other", "copy other cave", reads: ["info cave", "info other"])
+  })
+}
+
+fn set_free_bytes(count: Int) {
+  scenarios.main_host().edit_disk(disk => { disk.free_bytes = count })
+}
+
+// `cave` is empty, and `current` is a link to it. `hill` has a stamp that only reached its journal.
+fn with_cave_and_hill(scene: fn()) {
+  with_new_cave(() => {
+    by_hand(() => file_details.make_symlink("cave", "current"))
+    expect output("new hill") == ""
+    set_free_bytes(2 * page.size + 500)
+    expect run_command("fill hill -9,-9 -5,-5").stderr.contains("only in the journal")
+    set_free_bytes(1 << 30)
+    scene()
+  })
+}
+
+// Ways to make `current` lead to another level, and the folders that the two are in afterward.
+table Switch | own: Str | other: Str {
+  link       | "cave"   | "hill"
+  folders    | "moved"  | "cave"
+}
+
+fn Switch.make(self) {
+  by_hand(() => match self {
+    :link => {
+      io.remove("current")
+      file_details.make_symlink("hill", "current")
+    }
+    :folders => {
+      io.rename("cave", "moved")
+      io.rename("hill", "cave")
+    }
+  })
+}
+
+fn level_files(folder: Str) -> (List<u8>?, List<u8>?) {
+  (read_file_bytes("{folder}/pages"), read_file_bytes("{folder}/journal"))
+}
+
+fn outcome_of(process: scenarios.HostProcess) -> CommandResult {
+  exit_code = process.wait_for_exit(1m) else panic("the command ends")
+  CommandResult { exit_code, stdout: process.stdout(), stderr: process.stderr() }
+}
+
+type Mishap = no_mishap | full_disk | kill
+
+// Has `current` filled, and brings on the mishap before each of the batch's file operations in
+// turn. `meddle` runs at that moment too, or else while the batch is waiting for its input.
+fn meddled_batch(mishap: Mishap, meddle: concurrent fn()) -> CommandResult {
+  (operation, is_early) = (each(1..=50), each(false, true))
+  batch = scenarios.start_command("batch current")
+  scenarios.wait(1s)
+  if is_early { meddle() }
+  (outcome, paused) = sim.pause_at_file_operation(
+    operation,
+    1m,
+    () => {
+      batch.type_text("fill 0,0 5,5\n")
+      batch.close_input()
+      outcome_of(batch)
+    },
+    caller => {
+      if not is_early { meddle() }
+      match mishap {
+        :no_mishap => {}
+        :full_disk => set_free_bytes(0)
+        :kill => sim.kill(caller)
+      }
+    },
+  )
+
+  if operation == 50 { expect paused is none }  // So no operation was left out.
+  if paused is none and not is_early { meddle() }
+  set_free_bytes(1 << 30)
+  outcome
+}
+
+test "whenever its path is switched, a stamp changes its own level and no other" with scenarios {
+  set_time_limit(120s)
+  (switch, mishap) = (each(Switch.all), each(Mishap.all))
+  with_cave_and_hill(() => {
+    hill = level_files("hill")
+    outcome = meddled_batch(mishap, () => switch.make())
+    expect level_files(switch.other) == hill
+    expect output("check {switch.own}") == "ok\n"
+    is_saved = output("point {switch.own} 1,1") == "solid\n"
+    match mishap {
+      :no_mishap => expect is_saved and outcome == CommandResult {}
+      :full_disk => expect outcome.exit_code == if is_saved { 0 } else { 1 }
+      :kill => expect is_saved or outcome.exit_code != 0
+    }
+  })
+}
+
+// Runs `meddle` while the command is waiting for its turn at `cave`.
+fn meddled_wait(arguments: Str, meddle: fn()) -> CommandResult {
+  lock = scenarios.main_host().run_function(() => io.lock("cave/"))
+  process = scenarios.start_command(arguments)
+  expect process.wait_for_exit(1s) is none
+  meddle()
+  _ = take lock
+  outcome_of(process)
+}
+
+const waiting_commands: List<Text> = [
+  "fill current 0,0 5,5",
+  "point current -7,-7",
+  "info current",
+  "copy current spare",
+]
+
+test "a command that's waiting its turn keeps to its level" with scenarios {
+  (switch, command) = (each(Switch.all), each(waiting_commands))
+  with_cave_and_hill(() => {
+    hill = level_files("hill")
+    expect output("new twin") == ""
+    expected = run_command(command.replace("current", "twin").replace("spare", "twin/spare"))
+    expect meddled_wait(command, () => switch.make()) == expected
+    expect level_files(switch.own) == level_files("twin") and level_files(switch.other) == hill
+    expect level_files("spare") == level_files("twin/spare")
   })
 }
