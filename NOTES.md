@@ -27,6 +27,7 @@ Each has the answer that the program gives today.
 11. A stamp in a copy never changes the original, and a stamp in the original never changes a copy.
 12. No line of a batch that exits 0 was silently skipped.
 13. Making a level never stops another from opening.
+14. A stamp never changes any level but its own, whatever is moved, linked or put back meanwhile.
 
 ## Other rules
 - A point that no stamp covers is empty. To carve caves, fill a large box first.
@@ -60,6 +61,8 @@ Each has the answer that the program gives today.
 - A copy's file has the permissions of a new level's, so the copy of a read-only level can be
   stamped.
 - NEW can't be reached through a symbolic link that's inside LEVEL and leads out of it.
+- A level's `pages` may be a symbolic link, if it never leads out of the folder, even by a `..` that
+  comes back in. Its `journal` can't be one.
 - A level's file never shrinks. Freed pages are used again before it grows.
 - Damage is reported and not repaired. Only `check` verifies every page that's in use.
 - Checksums have 32 bits, so about one damaged page in four billion passes for a sound one.

@@ -6,6 +6,7 @@
 // there's no separate repair, and a reader never writes.
 import bytes { Bytes }
 import crc
+import file_details
 import io
 import ./page { Damage, Kind, Number }
 
@@ -23,8 +24,11 @@ Journal is Bytes { is_saved = true }
 
 pub type Access = reading | writing
 
+// A level's folder, held open. Its path may come to lead to another level, so it's followed once.
+pub type Place { folder: io.Folder, pages_name: Text }
+
 // It holds the folder's lock, which readers share.
-pub type PageFile { folder: Path, lock: io.Lock, file: io.File, journal: Journal }
+pub type PageFile { place: Place, lock: io.Lock, file: io.File, journal: Journal }
 
 pub data NoLevel { folder: Text }
 pub data NamedJournal { folder: Text }
@@ -39,55 +43,79 @@ pub NamedJournal is Shown {
 pub type Saved = in_place | in_journal(io.Error)
 
 // Makes a file of these pages, unless the folder already has one, or a journal.
-pub fn create(folder: Path, images: [u8]) {
+pub fn create(path: Path, images: [u8]) {
   // Whatever the folder holds is someone's, so nothing is removed or replaced.
-  claim never uses files except [files.read, io.make_folders, io.lock, io.save_new]
-  claim if succeeds { io.save_new(data: images) returned _ }
+  claim never uses files except [
+    files.read,
+    io.Folder.open_or_create,
+    io.Folder.lock,
+    io.Folder.save_new,
+  ]
+  claim if succeeds { io.Folder.save_new(data: images) returned _ }
 
   // A folder in the place of another level's journal would stop that level from opening.
-  if folder.display().split('/').has("journal") { fail NamedJournal { folder: "{folder}" } }
-  io.make_folders(folder)
-  _lock = io.lock("{folder}/")
-  if io.exists("{folder}/pages") { fail io.error(folder, :exists) }
-  if io.exists("{folder}/journal") { fail io.error("{folder}/journal", :exists) }
-  io.save_new("{folder}/pages", images)
+  if path.display().split('/').has("journal") { fail NamedJournal { folder: "{path}" } }
+  folder = io.Folder.open_or_create(path)
+  _lock = folder.lock()
+  if folder.exists("pages") { fail io.error(path, :exists) }
+  if folder.exists("journal") { fail folder.error("journal", :exists) }
+  folder.save_new("pages", images)
 }
 
-pub fn open(folder: Path, access: Access) -> PageFile {
-  // Nothing is read before the lock is held, and a writer doesn't share it.
-  claim before io.read(_, _) { io.lock returned _ }
-  claim before io.File.size(_) { io.lock returned _ }
-  claim before io.lock(shared: is_shared) { is_shared == (access == :reading) }
-  claim before io.File.lock(shared: is_shared) { is_shared == (access == :reading) }
-  claim if succeeds { io.lock returned _ }
-  claim never uses files except [files.read, io.lock, io.File.lock, io.open_to_write]
+// Settles which level a command is for. It takes no lock, so it holds nobody up.
+pub fn find(path: Path) -> Place {
+  claim never uses files except [files.read, io.Folder.open_to_edit]
+
+  folder = io.Folder.open_to_edit(path) catch io.Error { reason: :missing | :not_folder, .. } {
+    fail NoLevel { folder: "{path}" }
+  }
 
   // A `create` that was cut short may leave an empty folder, which is the same as none.
-  if not io.exists("{folder}/pages") { fail NoLevel { folder: "{folder}" } }
-  lock = lock_in_turn(folder, access)
-  file = open_pages(folder, access)
-  journal = decode(io.read("{folder}/journal")) catch io.Error { reason: :missing, .. } {
+  entry = folder.stat("pages") else fail NoLevel { folder: "{path}" }
+
+  // An open folder follows no links, but `pages` may be one, to another file in the folder.
+  pages_name = if entry.kind == :link {
+    file_details.resolve_inside_text(path, "pages", :follow)
+  } else {
+    "pages"
+  }
+
+  Place { folder, pages_name }
+}
+
+pub fn open(take place: Place, access: Access) -> PageFile {
+  // Nothing is read before the lock is held, and a writer doesn't share it.
+  claim before io.Folder.read(_, _, _) { io.Folder.lock returned _ }
+  claim before io.File.size(_) { io.Folder.lock returned _ }
+  claim before io.Folder.lock(shared: is_shared) { is_shared == (access == :reading) }
+  claim before io.File.lock(shared: is_shared) { is_shared == (access == :reading) }
+  claim if succeeds { io.Folder.lock returned _ }
+  claim never uses files except [files.read, io.Folder.lock, io.File.lock, io.Folder.open_to_write]
+
+  lock = place.lock_in_turn(access)
+  file = place.open_pages(access)
+  journal = decode(place.folder.read("journal")) catch io.Error { reason: :missing, .. } {
     Journal { old_page_count: file.size() / page.size, old_headers: [] }
   }
 
   // No crash leaves pages that the journal doesn't know of, and a commit would cut them off.
-  opened = PageFile { folder, lock, file, journal }
+  opened = PageFile { place, lock, file, journal }
   if opened.file.size() / page.size > opened.page_count() { fail Damage.bad_journal }
   opened
 }
 
 // Readers that kept overlapping would never leave the folder free for a writer. So whoever waits
 // for the folder's lock holds the file's meanwhile, and later readers queue behind a writer there.
-fn lock_in_turn(folder: Path, access: Access) -> io.Lock {
-  queue = open_pages(folder, access)
+fn Place.lock_in_turn(self, access: Access) -> io.Lock {
+  queue = @open_pages(access)
   queue.lock(shared: access == :reading)
-  io.lock("{folder}/", shared: access == :reading)
+  @folder.lock(shared: access == :reading)
 }
 
-fn open_pages(folder: Path, access: Access) -> io.File {
+fn Place.open_pages(self, access: Access) -> io.File {
   match access {
-    :reading => io.open("{folder}/pages")
-    :writing => io.open_to_write("{folder}/pages", create: false, durable: false)
+    :reading => @folder.open(@pages_name)
+    :writing => @folder.open_to_write(@pages_name, create: false, durable: false)
   }
 }
 
@@ -172,14 +200,24 @@ pub fn PageFile.may_replace_header(self, header: [u8]) -> Bool {
 
 pub fn PageFile.commit(take self) -> Saved {
   // Nothing is overwritten until the journal is safe, and it stays until the pages are safe too.
-  claim before io.File.write_at(_, _, _) { io.save returned _ }
-  claim before io.File.resize(_, _) { io.save returned _ }
-  claim before io.remove(_, _) { io.File.sync returned _ }
+  claim before io.File.write_at(_, _, _) { io.Folder.save returned _ }
+  claim before io.File.resize(_, _) { io.Folder.save returned _ }
+  claim before io.Folder.remove(_, _, _) { io.File.sync returned _ }
   claim after io.File.sync(_) returned _ { io.File.write_at never called }
-  claim if succeeds { io.save returned _ }
+  claim if succeeds { io.Folder.save returned _ }
+
+  // It names no file by a path, which might lead to another level by now.
+  claim never uses files except [
+    files.read,
+    io.Folder.save,
+    io.Folder.remove,
+    io.File.resize,
+    io.File.write_at,
+    io.File.sync,
+  ]
 
   // The journal that's saved has the whole change, and all of that is written in place.
-  claim before io.save(_, saved) {
+  claim before io.Folder.save(data: saved) {
     any encode(journal) returned encoded { journal == @journal and encoded == saved }
   }
 
@@ -189,7 +227,7 @@ pub fn PageFile.commit(take self) -> Saved {
     }
   }
 
-  io.save("{@folder}/journal", encode(@journal))
+  @place.folder.save("journal", encode(@journal))
   @write_in_place() catch e { return :in_journal(e) }
   :in_place
 }
@@ -202,7 +240,7 @@ fn PageFile.write_in_place(self) {
   @file.sync()
 
   // If a power cut brings this journal back, it only repeats what the file has.
-  io.remove("{@folder}/journal", durable: false)
+  @place.folder.remove("journal", durable: false)
 }
 
 fn encode(journal: Journal) -> List<u8> {

@@ -7,13 +7,13 @@ with Fs, Disk, FileInfo, FileControl = FakeDisk.new()
 
 // Writes the same word on the first `count` pages.
 fn write_all(word: Str, count: Number) -> Saved {
-  var file = open("level", :writing)
+  var file = open(find("level"), :writing)
   for number in 0..count { file.write(number, :nodes, word) }
   file.commit()
 }
 
 fn words(count: Number) -> List<Text> {
-  file = open("level", :reading)
+  file = open(find("level"), :reading)
   var found = List<Text>()
   for number in 0..count { found.push(file.read(number, :nodes).utf8_lossy()) }
   found
@@ -67,7 +67,7 @@ test "switching a link during a change doesn't lose another level's change" {
 
   create("cave", page.seal(0, :nodes, "old"))
   file_details.make_symlink("cave", "current")
-  var file = open("current", :writing)
+  var file = open(find("current"), :writing)
   io.remove("current")
   file_details.make_symlink("level", "current")
   file.write(0, :nodes, "cave")
@@ -98,7 +98,7 @@ test "a file is never created over another, or with another's journal" {
   expect words(2) == ["old", "old"]
 }
 
-fn contents() -> List<u8> { open("level", :reading).contents() }
+fn contents() -> List<u8> { open(find("level"), :reading).contents() }
 
 fn sealed(words: [Text]) -> List<u8> {
   var pages = List<u8>()
@@ -148,7 +148,7 @@ fn entry_times(visits: [Visit]) -> List<Duration> {
   start = Clock.monotonic()
   tasks.map(visits, visit => {
     _ = tasks.sleep(visit.delay)
-    _file = open("level", visit.access)
+    _file = open(find("level"), visit.access)
     entered = Clock.monotonic() - start
     _ = tasks.sleep(visit.stay)
     entered

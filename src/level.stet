@@ -2,7 +2,7 @@
 import bytes { Bytes }
 import lru { Lru }
 import ./cropping
-import ./journal { Access, Saved }
+import ./journal { Access, Place, Saved }
 import ./packing
 import ./page { Damage }
 import ./pager { Pager }
@@ -38,7 +38,7 @@ pub fn create(folder: Path) { pager.create(folder, bytes.encode(Record {})) }
 // Makes a new level that's the same as this one, in a single file.
 pub fn duplicate(folder: Path, new_folder: Path) {
   // The original is only opened to read, and the copy is made as a new level is.
-  claim never uses files except [files.read, journal.open, journal.create]
+  claim never uses files except [files.read, journal.find, journal.open, journal.create]
   claim before journal.open(_, access) { access == :reading }
 
   // Nothing is made until the original has been read, and what's saved is what was read.
@@ -55,17 +55,17 @@ pub fn duplicate(folder: Path, new_folder: Path) {
 }
 
 fn contents_of(folder: Path) -> List<u8> {
-  original = open(folder, :reading)
+  original = open(journal.find(folder), :reading)
   original.check_header()
   original.pager.contents()
 }
 
-pub fn open(folder: Path, access: Access) -> Level {
+pub fn open(take place: Place, access: Access) -> Level {
   claim every atlas: Atlas {
     if succeeds { is_fresh(result.cache, atlas) }
   }
 
-  pages = pager.open(folder, access)
+  pages = pager.open(place, access)
   record = bytes.try_decode<Record>(pages.record()) else fail Damage.bad_page(0)
   root = Tree.leaf(if record.root is some(link) { :stored(link) } else { :empty })
   Level { pager: pages, record, root }

@@ -1,6 +1,7 @@
 import io
 import random
 import system { FakeDisk }
+import ./journal { find }
 import ./model { Stamp, at, box }
 import ./plane { Position }
 import ./polygon_model
@@ -9,7 +10,7 @@ import ./request { Request }
 with Fs, Disk, FileInfo, FileControl = FakeDisk.new()
 
 fn commit_stamps(stamps: [Stamp]) {
-  var level = open("level", :writing)
+  var level = open(find("level"), :writing)
   for stamp in stamps {
     level = level.stamp(shape.polygon(stamp.corners), stamp.ground)
   }
@@ -35,7 +36,7 @@ test "a level of many pages answers as the model does" {
   create("level")
   for group in stamps.chunks(9) { commit_stamps(group) }
 
-  var level = open("level", :reading)
+  var level = open(find("level"), :reading)
   expect level.pager.page_count() >= 10 and level.record.rebuilds.kept > 0
   level.check()
   for stamp in stamps {
@@ -52,7 +53,7 @@ test "a level of many pages answers as the model does" {
 }
 
 fn outline_in(window: [Position], unsaved: [Stamp] = []) -> Text {
-  var level = open("level", :reading), answers = ""
+  var level = open(find("level"), :reading), answers = ""
   for stamp in unsaved {
     level = level.stamp(shape.polygon(stamp.corners), stamp.ground)
   }
@@ -67,7 +68,7 @@ test "an outline is the model's across pages, rebuilds and stamps that aren't sa
   stamps = band(edit rng, 800)
   create("level")
   for group in stamps.chunks(50) { commit_stamps(group) }
-  level = open("level", :reading)
+  level = open(find("level"), :reading)
   expect level.pager.page_count() >= 10 and level.record.rebuilds.kept > 0
 
   for index in 10..790 by 10 {
@@ -87,16 +88,16 @@ test "pages that a stamp wipes out are used again" {
   size = Fs.files["level/pages"].size
 
   commit_stamps([box(-9999, -9999, 9999, 9999, :empty)])
-  expect open("level", :reading).pager.free_count() == size / page.size - 2
+  expect open(find("level"), :reading).pager.free_count() == size / page.size - 2
   commit_stamps(stamps)
   expect Fs.files["level/pages"].size == size
-  open("level", :reading).check()
+  open(find("level"), :reading).check()
 }
 
 test "a stamp that isn't committed leaves no trace" {
   create("level")
   before = Fs.files["level/pages"]
-  var level = open("level", :writing).stamp(shape.box(at(0, 0), at(2, 2)), :solid)
+  var level = open(find("level"), :writing).stamp(shape.box(at(0, 0), at(2, 2)), :solid)
   expect level.is_solid(at(1, 1).point())
   expect Fs.files["level/pages"] == before
 }
@@ -112,14 +113,14 @@ test "a commit with no stamps changes nothing" {
 test "a check finds a line that misses its cell" {
   create("level")
   line = plane.left_of(at(0, 0), at(1, 0))
-  var level = open("level", :writing)
+  var level = open(find("level"), :writing)
   level.root = tree.join(line, tree.join(line, :leaf(:solid), :leaf(:empty)), :leaf(:empty))
   expect level.commit() == :in_place
-  expect open("level", :reading).check() fails Damage.bad_page(1)
+  expect open(find("level"), :reading).check() fails Damage.bad_page(1)
 }
 
 fn expect_ground(stamps: [Stamp], points: [Point]) {
-  var level = open("level", :reading)
+  var level = open(find("level"), :reading)
   level.check()
   for point in points {
     expect level.is_solid(point) == (model.ground_at(stamps, point) == :solid)
@@ -156,7 +157,7 @@ test "a journal in the first format keeps its stamp, and is refused once it's ou
   expect_ground([box(0, 0, 5, 5), box(7, 7, 9, 9)], model.grid(9))
 
   io.save("level/journal", first_journal)
-  expect open("level", :reading) fails Damage.bad_journal
+  expect open(find("level"), :reading) fails Damage.bad_journal
 }
 
 // The file after each of several stamps, which change, free and add pages. The third only shortens
@@ -191,7 +192,7 @@ fn probes() -> List<Point> { List.filled_by(80, i => at(20 * i, 5).point()) }
 
 // Each answer has to be right or refused, and none may be refused if the level passes its check.
 fn expect_right_or_refused(stamps: [Stamp]) {
-  var level = open("level", :reading) catch Damage(_) { return }
+  var level = open(find("level"), :reading) catch Damage(_) { return }
   is_sound = {
     level.check()
     true
@@ -274,14 +275,14 @@ test "after a power cut at any moment of a stamp, a copy has the stamp just if i
   io.sync("level")
   Disk.power_loss_after = each(0..16)
   is_saved = {
-    _ = open("level", :writing).stamp(shape.polygon(change[0].corners), :empty).commit()
+    _ = open(find("level"), :writing).stamp(shape.polygon(change[0].corners), :empty).commit()
     true
   } catch _ {
     false
   }
 
   Disk.restart(each(0..10))
-  has_stamp = open("level", :reading).record.stamps == 151
+  has_stamp = open(find("level"), :reading).record.stamps == 151
   expect has_stamp or not is_saved
   expect_copy(if has_stamp { after } else { before })
 }
@@ -290,9 +291,9 @@ test "a copy has a stamp that only reached the journal, even in the first format
   create("level")
   io.save("level/journal", first_journal)
   duplicate("level", "spare")
-  var spare = open("spare", :reading)
+  var spare = open(find("spare"), :reading)
   spare.check()
-  expect spare.is_solid(at(1, 1).point()) and spare.info() == open("level", :reading).info()
+  expect spare.is_solid(at(1, 1).point()) and spare.info() == open(find("level"), :reading).info()
 }
 
 test "a copy doesn't hide a journal that was made for another version of the pages" {
@@ -313,10 +314,10 @@ test "a level in the first format is copied as it is" {
 test "damage below the root's page is copied, and is found in the copy" {
   create("level")
   commit_stamps(List.filled_by(400, i => post(i, 10 + i)))
-  level = open("level", :reading)
+  level = open(find("level"), :reading)
   root = level.record.root else panic("the level has stamps")
   below = load(level.pager, root).links()[0].page
   Fs.files["level/pages"][Int(below) * page.size + 9] ^= 1
   expect_copy(io.read("level/pages"))
-  expect open("spare", :reading).check() fails Damage.bad_page(below)
+  expect open(find("spare"), :reading).check() fails Damage.bad_page(below)
 }

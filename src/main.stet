@@ -1,7 +1,7 @@
 // The command that drives the engine. README.md describes it.
 import cli
 import io
-import ./journal { NamedJournal, NoLevel }
+import ./journal { NamedJournal, NoLevel, Place }
 import ./level
 import ./page { Damage }
 import ./request { BadLine, BadRequest, Request }
@@ -27,30 +27,46 @@ const exit_bad_request: u8 = 2
 const exit_damaged: u8 = 3
 
 // Once a level exists, nothing writes to it but a commit, which goes by way of the journal.
-claim never uses files except [files.read, journal.create, journal.open, journal.PageFile.commit]
+claim never uses files except [
+  files.read,
+  journal.create,
+  journal.find,
+  journal.open,
+  journal.PageFile.commit,
+]
 
 fn run(command: Command) {
   match command {
     :new(folder) => level.create(folder.path())
     :copy(folder, new_folder) => level.duplicate(folder.path(), new_folder.path())
-    :fill(folder, corners) => serve(folder.path(), [request.parse(:fill, corners)])
-    :carve(folder, corners) => serve(folder.path(), [request.parse(:carve, corners)])
-    :point(folder, position) => serve(folder.path(), [request.parse(:point, [position])])
-    :ray(folder, from, through) => serve(folder.path(), [request.parse(:ray, [from, through])])
-    :outline(folder, corners) => serve(folder.path(), [request.parse(:outline, corners)])
-    :batch(folder) => serve(folder.path(), request.parse_lines(io.read_stdin()))
-    :info(folder) => io.write_stdout(level.open(folder.path(), :reading).info())
+    :fill(folder, corners) => serve_one(folder, request.parse(:fill, corners))
+    :carve(folder, corners) => serve_one(folder, request.parse(:carve, corners))
+    :point(folder, position) => serve_one(folder, request.parse(:point, [position]))
+    :ray(folder, from, through) => serve_one(folder, request.parse(:ray, [from, through]))
+    :outline(folder, corners) => serve_one(folder, request.parse(:outline, corners))
+    :batch(folder) => serve_batch(folder)
+    :info(folder) => io.write_stdout(level.open(journal.find(folder.path()), :reading).info())
     :check(folder) => {
-      level.open(folder.path(), :reading).check()
+      level.open(journal.find(folder.path()), :reading).check()
       io.write_stdout("ok\n")
     }
   }
 }
 
-// The answers are printed once the lock is released, so that a slow reader holds nobody up.
-fn serve(folder: Path, requests: [Request]) { io.write_stdout(answer(folder, requests)) }
+fn serve_one(folder: cli.File, one: Request) { serve(journal.find(folder.path()), [one]) }
 
-fn answer(folder: Path, requests: [Request]) -> Text {
+fn serve_batch(folder: cli.File) {
+  // The input may be slow to come, and it's for the level that's there now. If there's none, a bad
+  // line is still reported first.
+  found: Place? = journal.find(folder.path()) catch _ { none }
+  requests = request.parse_lines(io.read_stdin())
+  serve(found else journal.find(folder.path()), requests)
+}
+
+// The answers are printed once the lock is released, so that a slow reader holds nobody up.
+fn serve(take place: Place, requests: [Request]) { io.write_stdout(answer(place, requests)) }
+
+fn answer(take place: Place, requests: [Request]) -> Text {
   // Stamps that succeed have been committed, and all together.
   claim if succeeds and requests.any(one => one is :stamp(_, _)) { level.Level.commit returned _ }
   claim level.Level.commit.calls.size <= 1
@@ -64,7 +80,7 @@ fn answer(folder: Path, requests: [Request]) -> Text {
   }
 
   has_stamps = requests.any(one => one is :stamp(_, _))
-  var opened = level.open(folder, if has_stamps { :writing } else { :reading }), answers = ""
+  var opened = level.open(place, if has_stamps { :writing } else { :reading }), answers = ""
   for one in requests { opened = one.apply(opened, edit answers) }
   if has_stamps and opened.commit() is :in_journal(problem) {
     io.print_error("ground: saved, but only in the journal until the next stamp: {problem}")

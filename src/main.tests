@@ -89,6 +89,19 @@ test "a path that ends in a dot means the folder before it" with scenarios {
   })
 }
 
+test "a level's file of pages may be a link to another file in its folder" with scenarios {
+  folder = each("cave", "cave/.")
+  with_cave(() => {
+    by_hand(() => {
+      io.rename("cave/pages", "cave/monday")
+      file_details.make_symlink("monday", "cave/pages")
+    })
+
+    expect output("carve {folder} 0,0 5,5") == "" and output("point {folder} 1,1") == "empty\n"
+    expect names_in("cave") == ["monday", "pages"]
+  })
+}
+
 test "a new level doesn't destroy a file that's in its way" with scenarios {
   name = each("journal", "pages")
   scenarios.run(main, autostart: false, () => {

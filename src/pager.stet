@@ -4,7 +4,7 @@
 // each holds the number of the next, or 0, and then the numbers of others.
 import bytes { Bytes }
 import crc
-import ./journal { Access, PageFile, Saved }
+import ./journal { Access, PageFile, Place, Saved }
 import ./page { Damage, Number }
 
 const header_page: Number = 0
@@ -27,8 +27,8 @@ pub fn create(folder: Path, record: [u8]) {
   journal.create(folder, page.seal(header_page, :header, bytes.encode(Header { record })))
 }
 
-pub fn open(folder: Path, access: Access) -> Pager {
-  file = journal.open(folder, access)
+pub fn open(take place: Place, access: Access) -> Pager {
+  file = journal.open(place, access)
   latest = file.read(header_page, :header)
   header = bytes.try_decode<Header>(latest) else fail Damage.bad_page(header_page)
 

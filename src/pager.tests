@@ -1,17 +1,18 @@
 import io
 import random
 import system { FakeDisk }
+import ./journal { find }
 
 with Fs, Disk, FileInfo, FileControl = FakeDisk.new()
 
 fn open_new() -> Pager {
   create("level", "first")
-  open("level", :writing)
+  open(find("level"), :writing)
 }
 
 fn reopened(take pager: Pager) -> Pager {
   expect pager.commit("next") == :in_place
-  open("level", :writing)
+  open(find("level"), :writing)
 }
 
 type Step = add(u8) | free(u8) | commit
@@ -74,7 +75,7 @@ test "an older list of free pages is refused before it can hand out a page that'
   pager.free(3)
   expect pager.commit("next") == :in_place
   Fs.files["level/pages"][page.size..2 * page.size].copy_from(earlier[page.size..2 * page.size])
-  expect open("level", :writing) fails Damage.bad_free_list
+  expect open(find("level"), :writing) fails Damage.bad_free_list
 }
 
 test "a chain of free pages that loops is refused" {
@@ -92,26 +93,26 @@ test "a journal that's older than the file is refused" {
   earlier = Fs.files["level/journal"]
 
   Fs.free_bytes = 1 << 20
-  _ = reopened(open("level", :writing))
+  _ = reopened(open(find("level"), :writing))
   Fs.files["level/journal"] = earlier
-  expect open("level", each(Access.all)) fails Damage.bad_journal
+  expect open(find("level"), each(Access.all)) fails Damage.bad_journal
 }
 
 // Adds a page, and stops just short of removing the journal, as a crash might.
 fn commit_leaving_journal(record: Str) {
-  var pager = open("level", :writing)
+  var pager = open(find("level"), :writing)
   _ = pager.add(record)
-  Fs.remove.answer_next(:failed(:denied))
+  FileControl.remove_in.answer_next(:failed(:denied))
   expect pager.commit(record) is :in_journal(_)
 }
 
 test "a journal isn't laid over a backup that was put back after the crash" {
   _ = reopened(open_new())
   backup = Fs.files["level/pages"]
-  _ = reopened(open("level", :writing))
+  _ = reopened(open(find("level"), :writing))
   commit_leaving_journal("last")
   Fs.files["level/pages"] = backup
-  expect open("level", each(Access.all)) fails Damage.bad_journal
+  expect open(find("level"), each(Access.all)) fails Damage.bad_journal
 }
 
 test "an older journal doesn't cut off the pages of a file whose header is damaged" {
@@ -121,7 +122,7 @@ test "an older journal doesn't cut off the pages of a file whose header is damag
   commit_leaving_journal("b")
   Fs.files["level/journal"] = earlier
   Fs.files["level/pages"][9] ^= 1
-  expect open("level", each(Access.all)) fails Damage.bad_journal
+  expect open(find("level"), each(Access.all)) fails Damage.bad_journal
 }
 
 // A version of the file, the journal that made it, and the versions that this may be laid over.
@@ -162,13 +163,13 @@ test "a journal is accepted over just the files that a crash could leave with it
     for other_index, other in versions {
       Fs.files["level/pages"] = other.pages
       if not version.fits.has(other_index) {
-        expect open("level", :reading) fails Damage.bad_journal
+        expect open(find("level"), :reading) fails Damage.bad_journal
         continue
       }
 
-      expect open("level", :reading).record() == "{index}".bytes
+      expect open(find("level"), :reading).record() == "{index}".bytes
       Fs.files["level/pages"][9] ^= 1  // The crash may have torn the header, too.
-      expect open("level", :reading).record() == "{index}".bytes
+      expect open(find("level"), :reading).record() == "{index}".bytes
     }
   }
 }
