@@ -797,3 +797,28 @@ test "a command that's waiting its turn keeps to its level" with scenarios {
     expect level_files("spare") == level_files("twin/spare")
   })
 }
+
+fn replaced() -> CommandResult { refusal(1, "the level at current was removed or replaced") }
+
+test "a copy that's put back during a batch stays as it was put" with scenarios {
+  (is_stale, is_whole_folder) = (each(true, false), each(true, false))
+  with_cave(() => {
+    by_hand(() => file_details.make_symlink("cave", "current"))
+    expect output("copy cave kept") == ""
+    kept = level_files("kept")
+    if is_stale { expect output("carve cave 0,0 5,5") == "" }
+    batch = scenarios.start_command("batch current")
+    batch.type_text(posts(0, 9))
+    scenarios.wait(1s)
+    if is_whole_folder {
+      by_hand(() => io.remove_tree("cave"))
+      expect output("copy kept cave") == ""
+    } else {
+      by_hand(() => io.rename("kept/pages", "cave/pages"))
+    }
+
+    batch.close_input()
+    expect outcome_of(batch) == replaced()
+    expect level_files("cave") == kept and output("point cave 1,1") == "solid\n"
+  })
+}
