@@ -822,3 +822,60 @@ test "a copy that's put back during a batch stays as it was put" with scenarios 
     expect level_files("cave") == kept and output("point cave 1,1") == "solid\n"
   })
 }
+
+// Ways to put the level `kept` in the place of `cave`.
+type PutBack = whole_folder | moved_over | set_aside
+
+// It also leaves the level that was there in `old`: as it was then, unless its file is set aside.
+fn PutBack.make(self) {
+  by_hand(() => {
+    io.make_folders("old")
+    if io.exists("cave/journal") { io.copy_file("cave/journal", "old/journal") }
+    if self == :set_aside {
+      io.rename("cave/pages", "old/pages")
+    } else {
+      io.copy_file("cave/pages", "old/pages")
+    }
+
+    if self == :whole_folder {
+      io.remove_tree("cave")
+      io.rename("kept", "cave")
+    } else {
+      io.rename("kept/pages", "cave/pages")
+    }
+  })
+}
+
+test "whenever a copy is put back, a stamp leaves it alone and says what happened" with scenarios {
+  set_time_limit(120s)
+  (put_back, mishap) = (each(PutBack.all), each(Mishap.all))
+  with_cave_and_hill(() => {
+    expect output("copy cave kept") == ""
+    kept = level_files("kept")
+    outcome = meddled_batch(mishap, () => put_back.make())
+
+    // A killed stamp can't take its journal away, so whoever saw one there has to, as README.md
+    // says.
+    if mishap == :kill and read_file_bytes("old/journal") is not none {
+      by_hand(() => io.remove("cave/journal"))
+    }
+
+    expect level_files("cave") == kept
+    is_saved = output("point old 1,1") == "solid\n"
+    expect is_saved or outcome.exit_code != 0
+    if mishap == :no_mishap {
+      expect outcome == CommandResult {} or outcome == replaced()
+      if put_back == :set_aside { expect is_saved == (outcome.exit_code == 0) }
+    }
+  })
+}
+
+test "a command whose level is replaced while it waits its turn says so" with scenarios {
+  (put_back, command) = (each(PutBack.all), each(waiting_commands))
+  with_cave_and_hill(() => {
+    expect output("copy cave kept") == ""
+    kept = level_files("kept")
+    expect meddled_wait(command, () => put_back.make()) == replaced()
+    expect level_files("cave") == kept and level_files("old") == kept and names_in("spare") is none
+  })
+}
