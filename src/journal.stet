@@ -24,13 +24,20 @@ Journal is Bytes { is_saved = true }
 
 pub type Access = reading | writing
 
-// A level's folder, held open. Its path may come to lead to another level, so it's followed once.
-pub type Place { folder: io.Folder, pages_name: Text }
+// Which level a command is for: a folder and the file of pages in it. Their names may come to lead
+// to another level, so both are held open.
+pub type Place {
+  folder: io.Folder,
+  pages: io.File,
+  pages_name: Text,
+  link: io.Stat?,  // `pages` itself, if that's a link to `pages_name`
+}
 
 // It holds the folder's lock, which readers share.
 pub type PageFile { place: Place, lock: io.Lock, file: io.File, journal: Journal }
 
 pub data NoLevel { folder: Text }
+pub data Replaced { folder: Text }
 pub data NamedJournal { folder: Text }
 
 pub NamedJournal is Shown {
@@ -73,15 +80,28 @@ pub fn find(path: Path) -> Place {
   // A `create` that was cut short may leave an empty folder, which is the same as none.
   entry = folder.stat("pages") else fail NoLevel { folder: "{path}" }
 
-  // An open folder follows no links, but `pages` may be one, to another file in the folder.
-  pages_name = if entry.kind == :link {
-    file_details.resolve_inside_text(path, "pages", :follow)
-  } else {
-    "pages"
+  if entry.kind != :link {
+    return Place { pages: folder.open("pages"), folder, pages_name: "pages", link: none }
   }
 
-  Place { folder, pages_name }
+  // An open folder follows no links, so this one is followed by a path, which may have been
+  // switched.
+  pages_name = file_details.resolve_inside_text(path, "pages", :follow)
+  if not is_same_file(io.stat(path), folder.stat()) { fail Replaced { folder: folder.name } }
+  Place { pages: folder.open(pages_name), folder, pages_name, link: entry }
 }
+
+fn is_same_file(first: io.Stat?, second: io.Stat?) -> Bool {
+  first is some(one) and second is some(other) and one.is_same_file(other)
+}
+
+// Whether the folder still has the pages that were found in it.
+fn Place.is_intact(self) -> Bool {
+  is_same_file(@folder.stat(@pages_name), @pages.stat())
+    and (@link is none or @folder.stat("pages") == @link)
+}
+
+fn Place.replaced(self) -> Replaced { Replaced { folder: @folder.name } }
 
 pub fn open(take place: Place, access: Access) -> PageFile {
   // Nothing is read before the lock is held, and a writer doesn't share it.
@@ -90,13 +110,22 @@ pub fn open(take place: Place, access: Access) -> PageFile {
   claim before io.Folder.lock(shared: is_shared) { is_shared == (access == :reading) }
   claim before io.File.lock(shared: is_shared) { is_shared == (access == :reading) }
   claim if succeeds { io.Folder.lock returned _ }
-  claim never uses files except [files.read, io.Folder.lock, io.File.lock, io.Folder.open_to_write]
+  claim never uses files except [
+    files.read,
+    io.Folder.lock,
+    io.File.lock,
+    io.File.unlock,
+    io.Folder.open_to_write,
+  ]
 
-  lock = place.lock_in_turn(access)
   file = place.open_pages(access)
+  lock = place.lock_in_turn(file, access)
   journal = decode(place.folder.read("journal")) catch io.Error { reason: :missing, .. } {
     Journal { old_page_count: file.size() / page.size, old_headers: [] }
   }
+
+  // If the level was replaced during the wait, that wasn't its journal.
+  if not place.is_intact() { fail place.replaced() }
 
   // No crash leaves pages that the journal doesn't know of, and a commit would cut them off.
   opened = PageFile { place, lock, file, journal }
@@ -106,17 +135,23 @@ pub fn open(take place: Place, access: Access) -> PageFile {
 
 // Readers that kept overlapping would never leave the folder free for a writer. So whoever waits
 // for the folder's lock holds the file's meanwhile, and later readers queue behind a writer there.
-fn Place.lock_in_turn(self, access: Access) -> io.Lock {
-  queue = @open_pages(access)
+fn Place.lock_in_turn(self, queue: io.File, access: Access) -> io.Lock {
   queue.lock(shared: access == :reading)
-  @folder.lock(shared: access == :reading)
+  lock = @folder.lock(shared: access == :reading)
+  queue.unlock()
+  lock
 }
 
 fn Place.open_pages(self, access: Access) -> io.File {
-  match access {
+  file = match access {
     :reading => @folder.open(@pages_name)
     :writing => @folder.open_to_write(@pages_name, create: false, durable: false)
+  } catch io.Error { reason: :missing, .. } {
+    fail @replaced()
   }
+
+  if not is_same_file(file.stat(), @pages.stat()) { fail @replaced() }
+  file
 }
 
 pub fn PageFile.page_count(self) -> Size {
@@ -199,10 +234,17 @@ pub fn PageFile.may_replace_header(self, header: [u8]) -> Bool {
 }
 
 pub fn PageFile.commit(take self) -> Saved {
-  // Nothing is overwritten until the journal is safe, and it stays until the pages are safe too.
+  // A journal is saved only beside the pages that it was made for.
+  claim before io.Folder.save(_, _, _, _, _) { last Place.is_intact returned true }
+
+  // Nothing is overwritten until the journal is safe. It stays until the pages are safe too, or are
+  // no longer in its folder.
   claim before io.File.write_at(_, _, _) { io.Folder.save returned _ }
   claim before io.File.resize(_, _) { io.Folder.save returned _ }
-  claim before io.Folder.remove(_, _, _) { io.File.sync returned _ }
+  claim before io.Folder.remove(_, _, _) {
+    io.File.sync returned _ or last Place.is_intact returned false
+  }
+
   claim after io.File.sync(_) returned _ { io.File.write_at never called }
   claim if succeeds { io.Folder.save returned _ }
 
@@ -227,20 +269,54 @@ pub fn PageFile.commit(take self) -> Saved {
     }
   }
 
-  @place.folder.save("journal", encode(@journal))
-  @write_in_place() catch e { return :in_journal(e) }
+  if not @place.is_intact() { fail @place.replaced() }
+  saved = encode(@journal)
+  @place.folder.save("journal", saved) catch e {
+    @give_up_if_replaced(saved)
+    fail e
+  }
+
+  @write_in_place(saved) catch io.Error(e) {
+    @give_up_if_replaced(saved)
+    return :in_journal(e)
+  }
+
   :in_place
 }
 
-fn PageFile.write_in_place(self) {
+// No lock stops a person from swapping the pages meanwhile. If they've only been moved, they still
+// get the change, since the journal may hold earlier ones that they lack.
+fn PageFile.write_in_place(self, saved: [u8]) {
+  if @is_removed() { @give_up_if_replaced(saved) }
+
   // A new block whose sync once failed may never reach the disk, unless it's cut off first.
   old_size = @journal.old_page_count * page.size
   if @file.size() > old_size { @file.resize(old_size) }
   for number, image in @journal.images { @file.write_at(Int(number) * page.size, image) }
   @file.sync()
 
-  // If a power cut brings this journal back, it only repeats what the file has.
-  @place.folder.remove("journal", durable: false)
+  if @place.is_intact() {
+    // If a power cut brings this journal back, it only repeats what the file has.
+    return @place.folder.remove("journal", durable: false)
+  }
+
+  @take_back_journal(saved)
+  if @is_removed() { fail @place.replaced() }
+}
+
+fn PageFile.is_removed(self) -> Bool { file_details.metadata_of(@file).links == 0 }
+
+fn PageFile.give_up_if_replaced(self, saved: [u8]) {
+  // The journal may have the only whole copy of a change, so it stays if the disk can't tell.
+  if @place.is_intact() catch _ { true } { return }
+  @take_back_journal(saved)
+  fail @place.replaced()
+}
+
+// This journal would spoil the pages that are there now. But they may have come with their own.
+fn PageFile.take_back_journal(self, saved: [u8]) {
+  found = @place.folder.read("journal") catch io.Error { reason: :missing, .. } { return }
+  if found == saved { @place.folder.remove("journal") }
 }
 
 fn encode(journal: Journal) -> List<u8> {

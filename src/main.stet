@@ -1,7 +1,7 @@
 // The command that drives the engine. README.md describes it.
 import cli
 import io
-import ./journal { NamedJournal, NoLevel, Place }
+import ./journal { NamedJournal, NoLevel, Place, Replaced }
 import ./level
 import ./page { Damage }
 import ./request { BadLine, BadRequest, Request }
@@ -95,6 +95,8 @@ fn main() -> u8 {
     return match e {
       io.Error(problem) => io.report(exit_failed, "ground: {problem}")
       NoLevel(missing) => io.report(exit_failed, "ground: there's no level at {missing.folder}")
+      Replaced(lost) =>
+        io.report(exit_failed, "ground: the level at {lost.folder} was removed or replaced")
       NamedJournal(problem) => io.report(exit_failed, "ground: {problem}")
       BadRequest(problem) => io.report(exit_bad_request, "ground: {problem.message}")
       BadShape(problem) => io.report(exit_bad_request, "ground: {problem.message}")

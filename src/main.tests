@@ -879,3 +879,20 @@ test "a command whose level is replaced while it waits its turn says so" with sc
     expect level_files("cave") == kept and level_files("old") == kept and names_in("spare") is none
   })
 }
+
+test "a journal that's put back with its pages isn't taken for the stamp's own" with scenarios {
+  with_cave_and_hill(() => {
+    (empty, hill) = (cave_pages(), level_files("hill"))
+    outcome = meddled_batch(each(:no_mishap, :full_disk), () => {
+      // This is once the stamp has saved its journal, and before it has written its pages.
+      if read_file_bytes("cave/journal") is not none and cave_pages() == empty {
+        by_hand(() => {
+          io.rename("hill/pages", "cave/pages")
+          io.rename("hill/journal", "cave/journal")
+        })
+      }
+    })
+
+    if names_in("hill") == [] { expect outcome == replaced() and level_files("cave") == hill }
+  })
+}
