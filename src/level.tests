@@ -1,7 +1,8 @@
+import file_details
 import io
 import random
 import system { FakeDisk }
-import ./journal { find }
+import ./journal { Replaced, find }
 import ./model { Stamp, at, box }
 import ./plane { Position }
 import ./polygon_model
@@ -320,4 +321,54 @@ test "damage below the root's page is copied, and is found in the copy" {
   Fs.files["level/pages"][Int(below) * page.size + 9] ^= 1
   expect_copy(io.read("level/pages"))
   expect open(find("spare"), :reading).check() fails Damage.bad_page(below)
+}
+
+// Puts bytes back as `cp` does, in the file that's there.
+fn write_over(pages: [u8], keeps_times: Bool) {
+  before = file_details.metadata("level/pages", true) else panic("the level has its file")
+  Fs.time += 1_000_000_000
+  file = io.open_to_write("level/pages")
+  file.resize(0)
+  file.write_at(0, pages)
+  if keeps_times {
+    file_details.set_times("level/pages", before.modified, before.accessed)
+  }
+}
+
+fn stamp_and_write_over(pages: [u8], keeps_times: Bool, is_early: Bool) -> Saved {
+  level = open(find("level"), :writing)
+  if is_early { write_over(pages, keeps_times) }
+  stamped = level.stamp(shape.box(at(5, 5), at(20, 20)), :solid)
+  if not is_early { write_over(pages, keeps_times) }
+  stamped.commit()
+}
+
+test "a copy that's written over the pages during a stamp stays as it was put" {
+  (is_stale, keeps_times, is_early) = (each(false, true), each(false, true), each(false, true))
+  create("level")
+  commit_stamps([box(0, 0, 9, 9)])
+  kept = io.read("level/pages")
+  if is_stale { commit_stamps([box(0, 0, 2, 2, :empty)]) }
+
+  expect stamp_and_write_over(kept, keeps_times, is_early) fails Replaced { .. }
+  expect level_files() == [("pages", kept)]
+}
+
+test "a hard link that's made during a stamp doesn't get the stamp" {
+  create("level")
+  before = io.read("level/pages")
+  level = open(find("level"), :writing).stamp(shape.box(at(0, 0), at(2, 2)), :solid)
+  Fs.time += 1_000_000_000
+  io.make_folders("spare")
+  file_details.make_hard_link("level/pages", "spare/pages")
+  expect level.commit() fails Replaced { .. }
+  expect io.read("spare/pages") == before
+}
+
+test "a stamp is saved though the permissions of its pages change meanwhile" {
+  create("level")
+  level = open(find("level"), :writing).stamp(shape.box(at(0, 0), at(2, 2)), :solid)
+  Fs.time += 1_000_000_000
+  file_details.chmod("level/pages", 0o664)
+  expect level.commit() == :in_place
 }
