@@ -8,6 +8,7 @@ import bytes { Bytes }
 import crc
 import file_details
 import io
+import unix { Metadata }
 import ./page { Damage, Kind, Number }
 
 data Journal {
@@ -34,7 +35,13 @@ pub type Place {
 }
 
 // It holds the folder's lock, which readers share.
-pub type PageFile { place: Place, lock: io.Lock, file: io.File, journal: Journal }
+pub type PageFile {
+  place: Place,
+  lock: io.Lock,
+  file: io.File,
+  as_locked: Metadata,  // the file's, when the lock was taken
+  journal: Journal,
+}
 
 pub data NoLevel { folder: Text }
 pub data Replaced { folder: Text }
@@ -120,6 +127,7 @@ pub fn open(take place: Place, access: Access) -> PageFile {
 
   file = place.open_pages(access)
   lock = place.lock_in_turn(file, access)
+  as_locked = file_details.metadata_of(file)
   journal = decode(place.folder.read("journal")) catch io.Error { reason: :missing, .. } {
     Journal { old_page_count: file.size() / page.size, old_headers: [] }
   }
@@ -128,7 +136,7 @@ pub fn open(take place: Place, access: Access) -> PageFile {
   if not place.is_intact() { fail place.replaced() }
 
   // No crash leaves pages that the journal doesn't know of, and a commit would cut them off.
-  opened = PageFile { place, lock, file, journal }
+  opened = PageFile { place, lock, file, as_locked, journal }
   if opened.file.size() / page.size > opened.page_count() { fail Damage.bad_journal }
   opened
 }
@@ -165,8 +173,20 @@ pub fn PageFile.read(self, number: Number, kind: Kind) -> List<u8> {
 
 // What the file itself has, whether or not the journal has something else.
 pub fn PageFile.read_in_place(self, number: Number, kind: Kind) -> List<u8> {
-  image = @file.read_exact(Int(number) * page.size, page.size) else fail Damage.missing_page(number)
-  page.unseal(number, kind, image)
+  image = @file.read_exact(Int(number) * page.size, page.size)
+  @fail_if_written_over()
+  page.unseal(number, kind, image else fail Damage.missing_page(number))
+}
+
+// The lock keeps stamps out, so whoever changed the file was putting a copy back, as `cp` does.
+fn PageFile.fail_if_written_over(self) {
+  (was, now) = (@as_locked, file_details.metadata_of(@file))
+  if now.size != was.size or now.modified != was.modified { fail @place.replaced() }
+
+  // `cp -p` puts that time back, but not the time of the last change of any kind.
+  is_explained =
+    (now.mode, now.user, now.group, now.links) != (was.mode, was.user, was.group, was.links)
+  if now.changed != was.changed and not is_explained { fail @place.replaced() }
 }
 
 // The file's bytes with the journal's pages written in, so that they need no journal beside them.
@@ -194,6 +214,7 @@ pub fn PageFile.contents(self) -> List<u8> {
   }
 
   var contents = @file.read_all()
+  @fail_if_written_over()
   spec as_read = contents
   for index in 0..@page_count() {
     invariant contents.size >= index * page.size and @differs_only_in_journal(contents, as_read)
@@ -235,7 +256,9 @@ pub fn PageFile.may_replace_header(self, header: [u8]) -> Bool {
 
 pub fn PageFile.commit(take self) -> Saved {
   // A journal is saved only beside the pages that it was made for.
-  claim before io.Folder.save(_, _, _, _, _) { last Place.is_intact returned true }
+  claim before io.Folder.save(_, _, _, _, _) {
+    PageFile.fail_if_written_over returned _ and last Place.is_intact returned true
+  }
 
   // Nothing is overwritten until the journal is safe. It stays until the pages are safe too, or are
   // no longer in its folder.
@@ -269,8 +292,11 @@ pub fn PageFile.commit(take self) -> Saved {
     }
   }
 
-  if not @place.is_intact() { fail @place.replaced() }
   saved = encode(@journal)
+  @fail_if_written_over()
+
+  // A hard link that has been made meanwhile may be another level, which would get the change too.
+  if @name_count() > @as_locked.links or not @place.is_intact() { fail @place.replaced() }
   @place.folder.save("journal", saved) catch e {
     @give_up_if_replaced(saved)
     fail e
@@ -287,7 +313,7 @@ pub fn PageFile.commit(take self) -> Saved {
 // No lock stops a person from swapping the pages meanwhile. If they've only been moved, they still
 // get the change, since the journal may hold earlier ones that they lack.
 fn PageFile.write_in_place(self, saved: [u8]) {
-  if @is_removed() { @give_up_if_replaced(saved) }
+  if @name_count() == 0 { @give_up_if_replaced(saved) }
 
   // A new block whose sync once failed may never reach the disk, unless it's cut off first.
   old_size = @journal.old_page_count * page.size
@@ -301,10 +327,11 @@ fn PageFile.write_in_place(self, saved: [u8]) {
   }
 
   @take_back_journal(saved)
-  if @is_removed() { fail @place.replaced() }
+  if @name_count() == 0 { fail @place.replaced() }
 }
 
-fn PageFile.is_removed(self) -> Bool { file_details.metadata_of(@file).links == 0 }
+// This is 0 once the file has been removed.
+fn PageFile.name_count(self) -> Int { file_details.metadata_of(@file).links }
 
 fn PageFile.give_up_if_replaced(self, saved: [u8]) {
   // The journal may have the only whole copy of a change, so it stays if the disk can't tell.
