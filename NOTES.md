@@ -3,13 +3,9 @@
 ## Open questions
 Each has the answer that the program gives today.
 
-- **What's the copy of a level that has a journal?** After a crash or a full disk, `pages` alone may
-  lack a stamp or have half of one, so a copy that matched it byte for byte would break rule 5. The
-  copy is still one file, but with the journal's pages written in. So until the original's next
-  stamp, comparing files can mislead: a fresh copy may differ, and one without that stamp may match.
-- **Should `copy` refuse a level that's damaged anywhere?** It refuses the damage that `info` finds,
-  in the header, the journal, the root's page or the file's length. Other damage is copied as it is,
-  and is reported when the copy's page is read.
+- **Are two hard links to one `pages` two levels?** They're taken for one, so a stamp through either
+  changes both, though only one folder gets its journal. To refuse would also stop stamps in a level
+  that's backed up by `cp -al`. A stamp fails only if a link is made while it has its turn.
 
 ## Rules that must always hold
 1. A point is what the last stamp that covers it made it, and a stamp changes no other point.
@@ -25,9 +21,10 @@ Each has the answer that the program gives today.
 9. The same ground gives the same outline, byte for byte, whatever stamps and rebuilds made it.
 10. Copying never changes or replaces a level that already exists.
 11. A stamp in a copy never changes the original, and a stamp in the original never changes a copy.
-12. No line of a batch that exits 0 was silently skipped.
+12. A stamp that exits 0 was saved in its own level, and no line of its batch was silently skipped.
 13. Making a level never stops another from opening.
 14. A stamp never changes any level but its own, whatever is moved, linked or put back meanwhile.
+    README.md gives the limits for a `pages` that's swapped by hand.
 
 ## Other rules
 - A point that no stamp covers is empty. To carve caves, fill a large box first.
@@ -46,9 +43,11 @@ Each has the answer that the program gives today.
   with the cube of its edges: 20 s for 1,000. The ground stays right.
 - People may share a level on one machine. With two accounts, each has to be able to write the files
   that the other makes, such as a crash's journal.
-- A command waits for as long as another is changing the level. Queries don't wait for each other,
-  but a stamp waits for those that have begun, and later ones wait for that stamp.
+- A command waits for as long as another is changing the level. Queries don't wait for each other.
+  Waiting commands may be served in any order, but a stream of queries never starves a stamp.
 - A stamp that reaches the journal but not its pages, as on a full disk, succeeds with a warning.
+- A stamp or copy that exits 1 because a sync failed may have landed, whole.
+- A batch whose level is missing when it starts looks again once it has read its input.
 - A batch with a bad line does nothing. Each stamp in a batch counts as one in `info`.
 - A batch has no closing line. So if an editor dies between two lines, the stamps that it had sent
   are saved, each of them whole.
@@ -56,11 +55,14 @@ Each has the answer that the program gives today.
 - An `outline` on a batch's last line needs no newline, like any other query.
 - `new` and `copy` refuse a folder that has a file called `pages` or `journal`. No other command
   makes a level.
+- A copy has its original's journal written in, and `copy` refuses only the damage that `info`
+  finds.
 - `copy` takes its turn at the original as a query does. A copy that's killed is whole or missing.
 - A problem with the original is reported before one with the copy's folder, and no folder is made.
 - A copy's file has the permissions of a new level's, so the copy of a read-only level can be
   stamped.
 - NEW can't be reached through a symbolic link that's inside LEVEL and leads out of it.
+- `copy` may be denied when LEVEL is a link inside NEW that leads out of it.
 - A level's `pages` may be a symbolic link, if it never leads out of the folder, even by a `..` that
   comes back in. Its `journal` can't be one.
 - A level's file never shrinks. Freed pages are used again before it grows.

@@ -86,13 +86,11 @@ pub fn find(path: Path) -> Place {
 
   // A `create` that was cut short may leave an empty folder, which is the same as none.
   entry = folder.stat("pages") else fail NoLevel { folder: "{path}" }
-
   if entry.kind != :link {
     return Place { pages: folder.open("pages"), folder, pages_name: "pages", link: none }
   }
 
-  // An open folder follows no links, so this one is followed by a path, which may have been
-  // switched.
+  // An open folder follows no links, so this needs the path, which may have been switched.
   pages_name = file_details.resolve_inside_text(path, "pages", :follow)
   if not is_same_file(io.stat(path), folder.stat()) { fail Replaced { folder: folder.name } }
   Place { pages: folder.open(pages_name), folder, pages_name, link: entry }
@@ -271,7 +269,7 @@ pub fn PageFile.commit(take self) -> Saved {
   claim after io.File.sync(_) returned _ { io.File.write_at never called }
   claim if succeeds { io.Folder.save returned _ }
 
-  // It names no file by a path, which might lead to another level by now.
+  // It changes no file by a path, which might lead to another level by now.
   claim never uses files except [
     files.read,
     io.Folder.save,
