@@ -1,30 +1,25 @@
 # Notes
 
 ## Open questions
-Each has the answer that the program gives today.
-
-- **Are two hard links to one `pages` two levels?** They're taken for one, so a stamp through either
-  changes both, though only one folder gets its journal. To refuse would also stop stamps in a level
-  that's backed up by `cp -al`. A stamp fails only if a link is made while it has its turn.
+There are none.
 
 ## Rules that must always hold
 1. A point is what the last stamp that covers it made it, and a stamp changes no other point.
 2. Shapes that share an edge leave no crack between them, and don't overlap.
 3. A ray stops where the ground first turns solid: it never passes a solid point or stops short.
 4. Rebuilding never changes the ground, and a rebuilt branch is kept only if it's shallower.
-5. A stamp that's killed appears whole or not at all, and one that succeeded is never lost.
+5. A stamp that's killed appears whole or not at all. One that exits 0 was saved in its own level,
+   with no line of its batch skipped, and is never lost.
 6. Two people who stamp at once both get their stamps, and nobody sees half of one.
 7. Damage to a level's files is reported, and is never taken for ground. That includes a page that's
    an older version of itself, and a journal that was made for another version of the pages.
 8. A point in a window is solid exactly when it's inside a piece of the window's outline and in none
    of that piece's holes, by the rule for edges.
 9. The same ground gives the same outline, byte for byte, whatever stamps and rebuilds made it.
-10. Copying never changes or replaces a level that already exists.
-11. A stamp in a copy never changes the original, and a stamp in the original never changes a copy.
-12. A stamp that exits 0 was saved in its own level, and no line of its batch was silently skipped.
-13. Making a level never stops another from opening.
-14. A stamp never changes any level but its own, whatever is moved, linked or put back meanwhile.
-    README.md gives the limits for a `pages` that's swapped by hand.
+10. No command harms another level. Making or copying one never changes or replaces a level that
+    exists, or stops it from opening. A stamp changes only its own level, and never its copy or its
+    original, whatever is moved, linked or put back meanwhile. README.md gives the limits for a
+    `pages` that's swapped or shared by hand.
 
 ## Other rules
 - A point that no stamp covers is empty. To carve caves, fill a large box first.
