@@ -53,7 +53,7 @@ fn Switch.make(self) {
 }
 
 // Ways to put the level `kept` in the place of `cave`.
-type PutBack = whole_folder | moved_over | set_aside
+type PutBack = copy_command | whole_folder | moved_over | set_aside
 
 // It also leaves the level that was there in `old`: as it was then, unless its file is set aside.
 fn PutBack.make(self) {
@@ -66,13 +66,17 @@ fn PutBack.make(self) {
       io.copy_file("cave/pages", "old/pages")
     }
 
-    if self == :whole_folder {
-      io.remove_tree("cave")
-      io.rename("kept", "cave")
-    } else {
-      io.rename("kept/pages", "cave/pages")
+    match self {
+      :copy_command => io.remove_tree("cave")
+      :whole_folder => {
+        io.remove_tree("cave")
+        io.rename("kept", "cave")
+      }
+      :moved_over | :set_aside => io.rename("kept/pages", "cave/pages")
     }
   })
+
+  if self == :copy_command { expect output("copy kept cave") == "" }
 }
 
 type Mishap = no_mishap | full_disk | kill
@@ -155,7 +159,7 @@ test "a command that's waiting its turn keeps to its level" with scenarios {
 }
 
 test "a copy that's put back during a batch stays as it was put" with scenarios {
-  (is_stale, is_whole_folder) = (each(true, false), each(true, false))
+  (is_stale, put_back) = (each(true, false), each(PutBack.all))
   with_cave(() => {
     by_hand(() => file_details.make_symlink("cave", "current"))
     expect output("copy cave kept") == ""
@@ -164,13 +168,7 @@ test "a copy that's put back during a batch stays as it was put" with scenarios 
     batch = scenarios.start_command("batch current")
     batch.type_text(posts(0, 9))
     scenarios.wait(1s)
-    if is_whole_folder {
-      by_hand(() => io.remove_tree("cave"))
-      expect output("copy kept cave") == ""
-    } else {
-      by_hand(() => io.rename("kept/pages", "cave/pages"))
-    }
-
+    put_back.make()
     batch.close_input()
     expect outcome_of(batch) == replaced()
     expect level_files("cave") == kept and output("point cave 1,1") == "solid\n"
