@@ -363,6 +363,7 @@ test "a hard link that's made during a stamp doesn't get the stamp" {
   file_details.make_hard_link("level/pages", "spare/pages")
   expect level.commit() fails Replaced { .. }
   expect io.read("spare/pages") == before
+  commit_stamps([box(0, 0, 2, 2)])
 }
 
 test "a stamp is saved though the permissions of its pages change meanwhile" {
@@ -371,4 +372,16 @@ test "a stamp is saved though the permissions of its pages change meanwhile" {
   Fs.time += 1_000_000_000
   file_details.chmod("level/pages", 0o664)
   expect level.commit() == :in_place
+}
+
+test "a chmod that changes nothing stops a stamp, which can then be run again" {
+  create("level")
+  file_details.chmod("level/pages", 0o664)
+  before = level_files()
+  level = open(find("level"), :writing).stamp(shape.box(at(0, 0), at(2, 2)), :solid)
+  Fs.time += 1_000_000_000
+  file_details.chmod("level/pages", 0o664)
+  expect level.commit() fails Replaced { .. }
+  expect level_files() == before
+  commit_stamps([box(0, 0, 2, 2)])
 }

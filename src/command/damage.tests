@@ -38,6 +38,13 @@ test "damage is reported by every command, and isn't written over" with scenario
   })
 }
 
+test "a file of pages that isn't a level's is reported as damage" with scenarios {
+  with_machine(() => {
+    write_file("torn/pages", "not a level\n")
+    expect run_command("point torn 0,0") == refusal(3, "page 0 is missing")
+  })
+}
+
 test "a page that's an older version of itself is reported" with scenarios {
   number = each(0, 1)
   with_cave(() => {

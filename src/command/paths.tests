@@ -39,6 +39,17 @@ test "a level's file of pages may be a link to another file in its folder" with 
   })
 }
 
+test "two folders that share their pages by a hard link are one level" with scenarios {
+  with_cave(() => {
+    by_hand(() => {
+      io.make_folders("twin")
+      file_details.make_hard_link("cave/pages", "twin/pages")
+    })
+
+    expect output("carve twin 0,0 5,5") == "" and output("point cave 1,1") == "empty\n"
+  })
+}
+
 test "a level is never made by accident, or over another" with scenarios {
   with_cave(() => {
     expect run_command("fill cav 0,0 1,1") == refusal(1, "there's no level at cav")

@@ -1,6 +1,6 @@
 // Stamps, points and rays that are given on the command line, and what `info` counts.
 import random
-import server/scenarios { run_command }
+import server/scenarios { run_command, write_file }
 import ../main { output, refusal, with_cave, with_machine }
 import ../model { Stamp }
 import ../request { BadRequest }
@@ -19,6 +19,33 @@ test "ground is filled and carved, and points and rays see it" with scenarios {
     expect output("ray cave 45,50 45,49") == "hit 45,13/2\n"
     expect output("ray cave -9,5 0,5") == "hit 0,5\n"
     expect output("ray cave 45,50 45,51") == "miss\n"
+  })
+}
+
+test "a square with spare corners has just four lines, and keeps the rule for edges"
+    with scenarios {
+  with_machine(() => {
+    write_file("pit/notes.txt", "Dig here\n")
+    expect output("new pit") == "" and output("fill pit 0,0 0,10 10,10 10,10 10,0 5,0") == ""
+    expect run_command("batch pit", input: "carve 0,0 5,5\npoint 1,1\ncarve 0,0 9,0 9,9")
+      == refusal(2, "line 3: a stamp needs a newline, to show that it wasn't cut short")
+
+    points = "point 0,0\npoint 1,1\npoint 10,5\npoint 5,10\n"
+    rays = """
+      ray 1,1 2,2
+      ray -5,10 -4,10
+      ray 20,5 19,5
+      ray -1,1 1,-1
+      ray 9,11 11,9
+      ray -2,1 1,2
+
+      """
+    expect output("batch pit", points + rays)
+      == "solid\nsolid\nempty\nempty\nhit 1,1\nmiss\nhit 10,5\nhit 0,0\nmiss\nhit 0,5/3\n"
+    expect output("info pit")
+      == "stamps 1\nlines 4\nheight 4\nrebuilds-kept 0\nrebuilds-discarded 0\npages 2\nfree-pages 0\n"
+        + "page-depth 1\n"
+    expect output("check pit") == "ok\n"
   })
 }
 
