@@ -7,21 +7,10 @@ import subprocess
 import time
 from concurrent.futures import ThreadPoolExecutor
 
-PROGRAM = os.environ["PROGRAM"]
+from helpers import PROGRAM, make, run
+
 STAMPS, POSTS, ROWS = 1_000_000, 600, 60
 rng = random.Random(1)
-
-
-def run(*arguments, lines=()):
-    script = "".join(f"{line}\n" for line in lines)
-    return subprocess.run(
-        [PROGRAM, *arguments], input=script, text=True, stdout=subprocess.PIPE, check=True
-    ).stdout.splitlines()
-
-
-def make(level, stamps):
-    run("new", level)
-    run("batch", level, lines=stamps)
 
 
 def many_stamps():

@@ -1,20 +1,13 @@
 #!/usr/bin/env python3
 """Two editors stamp one level at once, and their commands are killed at random moments."""
-import os
 import random
 import subprocess
 import time
 from concurrent.futures import ThreadPoolExecutor
 
-PROGRAM = os.environ["PROGRAM"]
+from helpers import PROGRAM, make, run
+
 POSTS, ROUNDS = 600, 50
-
-
-def run(*arguments, lines=()):
-    script = "".join(f"{line}\n" for line in lines)
-    return subprocess.run(
-        [PROGRAM, *arguments], input=script, text=True, stdout=subprocess.PIPE, check=True
-    ).stdout.splitlines()
 
 
 def is_cut(y):
@@ -41,8 +34,7 @@ def edit(editor):
     return rows
 
 
-run("new", "level")
-run("batch", "level", lines=[f"fill {3 * i},0 {3 * i + 2},{1000 + i}" for i in range(POSTS)])
+make("level", [f"fill {3 * i},0 {3 * i + 2},{1000 + i}" for i in range(POSTS)])
 with ThreadPoolExecutor(2) as pool:
     first, second = pool.map(edit, [0, 1])
 

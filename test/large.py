@@ -1,22 +1,14 @@
 #!/usr/bin/env python3
 """Sculpts a large level with the built program, and compares it with the spec's rule."""
 import math
-import os
 import random
-import subprocess
 from collections import defaultdict
+
+from helpers import make, run, spelled
 
 STAMPS = 40_000
 WIDTH, HEIGHT, RADIUS = 400_000, 2_000, 100
 rng = random.Random(1)
-
-
-def run(*arguments, lines=()):
-    command = [os.environ["PROGRAM"], *arguments]
-    script = "".join(f"{line}\n" for line in lines)
-    return subprocess.run(
-        command, input=script, text=True, stdout=subprocess.PIPE, check=True
-    ).stdout.splitlines()
 
 
 def info(level):
@@ -24,7 +16,7 @@ def info(level):
 
 
 def request(verb, positions):
-    return verb + "".join(f" {x},{y}" for x, y in positions)
+    return f"{verb} {spelled(positions)}"
 
 
 def covers(corners, x, y):
@@ -79,8 +71,7 @@ def many_stamps():
 
 def many_corners():
     corners = [(x, x * x) for x in range(-31_000, 31_001)]
-    run("new", "bowl")
-    run("batch", "bowl", lines=[request("fill", corners)])
+    make("bowl", [request("fill", corners)])
     rays = [request("ray", [(x, -9), (x, -8)]) for x, _ in corners[1:-1]]
     assert run("batch", "bowl", lines=rays) == [f"hit {x},{y}" for x, y in corners[1:-1]]
     assert run("check", "bowl") == ["ok"]

@@ -8,16 +8,11 @@ import tempfile
 import time
 from pathlib import Path
 
-PROGRAM = os.environ["PROGRAM"]
+from helpers import PROGRAM, run
+
 POSTS = 30_000
 TOP = Path.cwd()
 REPLACED = "ground: the level at current was removed or replaced\n"
-
-
-def run(*arguments):
-    return subprocess.run(
-        [PROGRAM, *arguments], text=True, stdout=subprocess.PIPE, check=True
-    ).stdout.splitlines()
 
 
 def files(level):

@@ -1,28 +1,15 @@
 #!/usr/bin/env python3
 """Takes outlines of large levels with the built program, and checks their contents and time."""
-import os
 import random
-import subprocess
 import time
 from fractions import Fraction
+
+from helpers import make, run, spelled
 
 STAMPS = 100_000
 FAR = 1_000_000_000
 EVERYTHING = f"{-FAR},{-FAR} {FAR},{FAR}"
 rng = random.Random(1)
-
-
-def run(*arguments, lines=()):
-    command = [os.environ["PROGRAM"], *arguments]
-    script = "".join(f"{line}\n" for line in lines)
-    return subprocess.run(
-        command, input=script, text=True, stdout=subprocess.PIPE, check=True
-    ).stdout.splitlines()
-
-
-def make(level, stamps):
-    run("new", level)
-    run("batch", level, lines=stamps)
 
 
 def outlines(level, windows):
@@ -31,10 +18,6 @@ def outlines(level, windows):
     lines = run("batch", level, lines=[f"outline {window}" for window in windows])
     assert time.monotonic() - start < 20, level
     return lines
-
-
-def spelled(corners):
-    return " ".join(f"{x},{y}" for x, y in corners)
 
 
 def square(x, y, size):
