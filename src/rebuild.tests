@@ -1,14 +1,8 @@
 import random
 import ./model { Stamp, at, box }
-import ./samples { no_pages, stamped }
+import ./samples { built, no_pages, row_of_blocks, stamped }
 import ./shape
 import ./stamping
-
-fn row_of_blocks(count: Size) -> List<Stamp> {
-  List.filled_by(count, i => box(3 * i, 0, 3 * i + 2, 1 + i % 3))
-}
-
-fn built(branch: Tree) -> Tree { builder.build(outline.of(branch, region.world())) }
 
 test "a level that's built from left to right stays shallow, and keeps its ground" {
   stamps = row_of_blocks(300)

@@ -1,12 +1,11 @@
 import random
-import ./builder
 import ./cropping
 import ./model { Stamp, at, box }
 import ./outline
 import ./polygon_model
 import ./region
 import ./polygons
-import ./samples { no_pages, stamped }
+import ./samples { built, no_pages, stamp_command, stamped }
 import ./tree { Tree }
 
 fn stamps_in(input: [u8]) -> List<Request> { parse_lines(input).filter(one => one is :stamp(_, _)) }
@@ -14,10 +13,8 @@ fn stamps_in(input: [u8]) -> List<Request> { parse_lines(input).filter(one => on
 test "wherever a batch is cut short, each stamp that's read is one that was sent" (seed: u64) {
   var rng = random.new(seed), input = ""
   for stamp in model.random_stamps(edit rng, 3, reach: 500, size: 200) {
-    verb = if stamp.ground == :solid { "fill" } else { "carve" }
-    corners = stamp.corners.map(corner => "{corner.x},{corner.y}").join(" ")
     ending = ["\n", "\r\n", " # a note\n", "\npoint 10,10\n"][rng.below(4)]
-    input.add("{verb} {corners}{ending}")
+    input.add(stamp_command(stamp) + ending)
   }
 
   sent = stamps_in(input)
@@ -144,8 +141,7 @@ test "other stamps and rebuilds give the same outline of the same ground" (
   var rng = random.new(seed)
   stamps = scene.stamps(edit rng)
   branch = stamped(stamps)
-  edges = outline.of(branch, region.world())
-  rebuilt = if edges.is_empty() { branch } else { builder.build(edges) }
+  rebuilt = if outline.of(branch, region.world()).is_empty() { branch } else { built(branch) }
   restamped = stamped(stamps.flat_map(stamp => triangles(stamp)))
   for window in scene.windows(edit rng) {
     expected = describe_outline(pieces_in(branch, window))

@@ -2,13 +2,9 @@
 import random
 import server/scenarios { run_command, write_file }
 import ../main { output, refusal, with_cave, with_machine }
-import ../model { Stamp }
+import ../model
 import ../request { BadRequest }
-
-fn stamp_command(stamp: Stamp, folder: Str) -> Text {
-  corners = stamp.corners.map(corner => "{corner.x},{corner.y}").join(" ")
-  "{if stamp.ground == :solid { "fill" } else { "carve" }} {folder} {corners}"
-}
+import ../samples { stamp_command }
 
 test "ground is filled and carved, and points and rays see it" with scenarios {
   with_cave(() => {
