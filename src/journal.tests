@@ -5,15 +5,24 @@ import tasks
 
 with Fs, Disk, FileInfo, FileControl = FakeDisk.new()
 
+// The free bytes of a disk that has room for a journal of this many pages, but not for the file to
+// grow by a page too. So a change that adds one gets as far as its journal, and no further.
+pub fn room_for_journal_only(pages: Size) -> Int {
+  other_fields = 500
+  pages * page.size + other_fields
+}
+
+fn open_file(access: Access) -> PageFile { open(find("level"), access) }
+
 // Writes the same word on the first `count` pages.
 fn write_all(word: Str, count: Number) -> Saved {
-  var file = open(find("level"), :writing)
+  var file = open_file(:writing)
   for number in 0..count { file.write(number, :nodes, word) }
   file.commit()
 }
 
 fn words(count: Number) -> List<Text> {
-  file = open(find("level"), :reading)
+  file = open_file(:reading)
   var found = List<Text>()
   for number in 0..count { found.push(file.read(number, :nodes).utf8_lossy()) }
   found
@@ -51,7 +60,7 @@ test "a power cut at any moment leaves all of a change or none" {
 
 test "a change that's stuck in the journal goes out with the next one" {
   create_old()
-  Fs.free_bytes = 3 * page.size + 500  // That's room for the journal, but not for the new page too.
+  Fs.free_bytes = room_for_journal_only(pages: 3)
   expect write_all("new", 3) is :in_journal(_)
   expect words(3) == ["new", "new", "new"]
   Fs.free_bytes = 1 << 20
@@ -61,7 +70,7 @@ test "a change that's stuck in the journal goes out with the next one" {
 
 test "switching a link during a change doesn't lose another level's change" {
   create_old()
-  Fs.free_bytes = 3 * page.size + 500
+  Fs.free_bytes = room_for_journal_only(pages: 3)
   expect write_all("new", 3) is :in_journal(_)
   Fs.free_bytes = 1 << 20
 
@@ -98,7 +107,7 @@ test "a file is never created over another, or with another's journal" {
   expect words(2) == ["old", "old"]
 }
 
-fn contents() -> List<u8> { open(find("level"), :reading).contents() }
+fn contents() -> List<u8> { open_file(:reading).contents() }
 
 fn sealed(words: [Text]) -> List<u8> {
   var pages = List<u8>()
@@ -148,7 +157,7 @@ fn entry_times(visits: [Visit]) -> List<Duration> {
   start = Clock.monotonic()
   tasks.map(visits, visit => {
     _ = tasks.sleep(visit.delay)
-    _file = open(find("level"), visit.access)
+    _file = open_file(visit.access)
     entered = Clock.monotonic() - start
     _ = tasks.sleep(visit.stay)
     entered

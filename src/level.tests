@@ -10,8 +10,10 @@ import ./request { Request }
 
 with Fs, Disk, FileInfo, FileControl = FakeDisk.new()
 
+fn open_level(access: Access) -> Level { open(find("level"), access) }
+
 fn commit_stamps(stamps: [Stamp]) {
-  var level = open(find("level"), :writing)
+  var level = open_level(:writing)
   for stamp in stamps {
     level = level.stamp(shape.polygon(stamp.corners), stamp.ground)
   }
@@ -37,7 +39,7 @@ test "a level of many pages answers as the model does" {
   create("level")
   for group in stamps.chunks(9) { commit_stamps(group) }
 
-  var level = open(find("level"), :reading)
+  var level = open_level(:reading)
   expect level.pager.page_count() >= 10 and level.record.rebuilds.kept > 0
   level.check()
   for stamp in stamps {
@@ -54,7 +56,7 @@ test "a level of many pages answers as the model does" {
 }
 
 fn outline_in(window: [Position], unsaved: [Stamp] = []) -> Text {
-  var level = open(find("level"), :reading), answers = ""
+  var level = open_level(:reading), answers = ""
   for stamp in unsaved {
     level = level.stamp(shape.polygon(stamp.corners), stamp.ground)
   }
@@ -69,7 +71,7 @@ test "an outline is the model's across pages, rebuilds and stamps that aren't sa
   stamps = band(edit rng, 800)
   create("level")
   for group in stamps.chunks(50) { commit_stamps(group) }
-  level = open(find("level"), :reading)
+  level = open_level(:reading)
   expect level.pager.page_count() >= 10 and level.record.rebuilds.kept > 0
 
   for index in 10..790 by 10 {
@@ -89,16 +91,16 @@ test "pages that a stamp wipes out are used again" {
   size = Fs.files["level/pages"].size
 
   commit_stamps([box(-9999, -9999, 9999, 9999, :empty)])
-  expect open(find("level"), :reading).pager.free_count() == size / page.size - 2
+  expect open_level(:reading).pager.free_count() == size / page.size - 2
   commit_stamps(stamps)
   expect Fs.files["level/pages"].size == size
-  open(find("level"), :reading).check()
+  open_level(:reading).check()
 }
 
 test "a stamp that isn't committed leaves no trace" {
   create("level")
   before = Fs.files["level/pages"]
-  var level = open(find("level"), :writing).stamp(shape.box(at(0, 0), at(2, 2)), :solid)
+  var level = open_level(:writing).stamp(shape.box(at(0, 0), at(2, 2)), :solid)
   expect level.is_solid(at(1, 1).point())
   expect Fs.files["level/pages"] == before
 }
@@ -114,14 +116,14 @@ test "a commit with no stamps changes nothing" {
 test "a check finds a line that misses its cell" {
   create("level")
   line = plane.left_of(at(0, 0), at(1, 0))
-  var level = open(find("level"), :writing)
+  var level = open_level(:writing)
   level.root = tree.join(line, tree.join(line, :leaf(:solid), :leaf(:empty)), :leaf(:empty))
   expect level.commit() == :in_place
-  expect open(find("level"), :reading).check() fails Damage.bad_page(1)
+  expect open_level(:reading).check() fails Damage.bad_page(1)
 }
 
 fn expect_ground(stamps: [Stamp], points: [Point]) {
-  var level = open(find("level"), :reading)
+  var level = open_level(:reading)
   level.check()
   for point in points {
     expect level.is_solid(point) == (model.ground_at(stamps, point) == :solid)
@@ -158,7 +160,7 @@ test "a journal in the first format keeps its stamp, and is refused once it's ou
   expect_ground([box(0, 0, 5, 5), box(7, 7, 9, 9)], model.grid(9))
 
   io.save("level/journal", first_journal)
-  expect open(find("level"), :reading) fails Damage.bad_journal
+  expect open_level(:reading) fails Damage.bad_journal
 }
 
 // The file after each of several stamps, which change, free and add pages. The third only shortens
@@ -193,7 +195,7 @@ fn probes() -> List<Point> { List.filled_by(80, i => at(20 * i, 5).point()) }
 
 // Each answer has to be right or refused, and none may be refused if the level passes its check.
 fn expect_right_or_refused(stamps: [Stamp]) {
-  var level = open(find("level"), :reading) catch Damage(_) { return }
+  var level = open_level(:reading) catch Damage(_) { return }
   is_sound = {
     level.check()
     true
@@ -249,7 +251,7 @@ test "a copy that's taken during a stamp never mixes the ground before and after
   }
 }
 
-// The names and bytes of the level's files.
+// The name and the bytes of every file in the level's folder.
 fn level_files() -> List<(Text, List<u8>)> {
   io.list_names("level").map(name => (copy name, io.read("level/{name}")))
 }
@@ -276,14 +278,14 @@ test "after a power cut at any moment of a stamp, a copy has the stamp just if i
   io.sync("level")
   Disk.power_loss_after = each(0..16)
   is_saved = {
-    _ = open(find("level"), :writing).stamp(shape.polygon(change[0].corners), :empty).commit()
+    _ = open_level(:writing).stamp(shape.polygon(change[0].corners), :empty).commit()
     true
   } catch _ {
     false
   }
 
   Disk.restart(each(0..10))
-  has_stamp = open(find("level"), :reading).record.stamps == 151
+  has_stamp = open_level(:reading).record.stamps == 151
   expect has_stamp or not is_saved
   expect_copy(if has_stamp { after } else { before })
 }
@@ -294,7 +296,7 @@ test "a copy has a stamp that only reached the journal, even in the first format
   duplicate("level", "spare")
   var spare = open(find("spare"), :reading)
   spare.check()
-  expect spare.is_solid(at(1, 1).point()) and spare.info() == open(find("level"), :reading).info()
+  expect spare.is_solid(at(1, 1).point()) and spare.info() == open_level(:reading).info()
 }
 
 test "a copy doesn't hide a journal that was made for another version of the pages" {
@@ -315,7 +317,7 @@ test "a level in the first format is copied as it is" {
 test "damage below the root's page is copied, and is found in the copy" {
   create("level")
   commit_stamps(List.filled_by(400, i => post(i, 10 + i)))
-  level = open(find("level"), :reading)
+  level = open_level(:reading)
   root = level.record.root else panic("the level has stamps")
   below = load(level.pager, root).links()[0].page
   Fs.files["level/pages"][Int(below) * page.size + 9] ^= 1
@@ -336,7 +338,7 @@ fn write_over(pages: [u8], keeps_times: Bool) {
 }
 
 fn stamp_and_write_over(pages: [u8], keeps_times: Bool, is_early: Bool) -> Saved {
-  level = open(find("level"), :writing)
+  level = open_level(:writing)
   if is_early { write_over(pages, keeps_times) }
   stamped = level.stamp(shape.box(at(5, 5), at(20, 20)), :solid)
   if not is_early { write_over(pages, keeps_times) }
@@ -357,7 +359,7 @@ test "a copy that's written over the pages during a stamp stays as it was put" {
 test "a hard link that's made during a stamp doesn't get the stamp" {
   create("level")
   before = io.read("level/pages")
-  level = open(find("level"), :writing).stamp(shape.box(at(0, 0), at(2, 2)), :solid)
+  level = open_level(:writing).stamp(shape.box(at(0, 0), at(2, 2)), :solid)
   Fs.time += 1_000_000_000
   io.make_folders("spare")
   file_details.make_hard_link("level/pages", "spare/pages")
@@ -368,7 +370,7 @@ test "a hard link that's made during a stamp doesn't get the stamp" {
 
 test "a stamp is saved though the permissions of its pages change meanwhile" {
   create("level")
-  level = open(find("level"), :writing).stamp(shape.box(at(0, 0), at(2, 2)), :solid)
+  level = open_level(:writing).stamp(shape.box(at(0, 0), at(2, 2)), :solid)
   Fs.time += 1_000_000_000
   file_details.chmod("level/pages", 0o664)
   expect level.commit() == :in_place
@@ -378,7 +380,7 @@ test "a chmod that changes nothing stops a stamp, which can then be run again" {
   create("level")
   file_details.chmod("level/pages", 0o664)
   before = level_files()
-  level = open(find("level"), :writing).stamp(shape.box(at(0, 0), at(2, 2)), :solid)
+  level = open_level(:writing).stamp(shape.box(at(0, 0), at(2, 2)), :solid)
   Fs.time += 1_000_000_000
   file_details.chmod("level/pages", 0o664)
   expect level.commit() fails Replaced { .. }

@@ -1,18 +1,20 @@
 import io
 import random
 import system { FakeDisk }
-import ./journal { find }
+import ./journal { find, room_for_journal_only }
 
 with Fs, Disk, FileInfo, FileControl = FakeDisk.new()
 
+fn open_pager(access: Access) -> Pager { open(find("level"), access) }
+
 fn open_new() -> Pager {
   create("level", "first")
-  open(find("level"), :writing)
+  open_pager(:writing)
 }
 
 fn reopened(take pager: Pager) -> Pager {
   expect pager.commit("next") == :in_place
-  open(find("level"), :writing)
+  open_pager(:writing)
 }
 
 type Step = add(u8) | free(u8) | commit
@@ -75,7 +77,7 @@ test "an older list of free pages is refused before it can hand out a page that'
   pager.free(3)
   expect pager.commit("next") == :in_place
   Fs.files["level/pages"][page.size..2 * page.size].copy_from(earlier[page.size..2 * page.size])
-  expect open(find("level"), :writing) fails Damage.bad_free_list
+  expect open_pager(:writing) fails Damage.bad_free_list
 }
 
 test "a chain of free pages that loops is refused" {
@@ -88,19 +90,19 @@ test "a chain of free pages that loops is refused" {
 test "a journal that's older than the file is refused" {
   var pager = open_new()
   _ = pager.add("a")
-  Fs.free_bytes = 2 * page.size + 500  // That's room for the journal, but not for the new page too.
+  Fs.free_bytes = room_for_journal_only(pages: 2)
   expect pager.commit("next") is :in_journal(_)
   earlier = Fs.files["level/journal"]
 
   Fs.free_bytes = 1 << 20
-  _ = reopened(open(find("level"), :writing))
+  _ = reopened(open_pager(:writing))
   Fs.files["level/journal"] = earlier
-  expect open(find("level"), each(Access.all)) fails Damage.bad_journal
+  expect open_pager(each(Access.all)) fails Damage.bad_journal
 }
 
 // Adds a page, and stops just short of removing the journal, as a crash might.
 fn commit_leaving_journal(record: Str) {
-  var pager = open(find("level"), :writing)
+  var pager = open_pager(:writing)
   _ = pager.add(record)
   FileControl.remove_in.answer_next(:failed(:denied))
   expect pager.commit(record) is :in_journal(_)
@@ -109,10 +111,10 @@ fn commit_leaving_journal(record: Str) {
 test "a journal isn't laid over a backup that was put back after the crash" {
   _ = reopened(open_new())
   backup = Fs.files["level/pages"]
-  _ = reopened(open(find("level"), :writing))
+  _ = reopened(open_pager(:writing))
   commit_leaving_journal("last")
   Fs.files["level/pages"] = backup
-  expect open(find("level"), each(Access.all)) fails Damage.bad_journal
+  expect open_pager(each(Access.all)) fails Damage.bad_journal
 }
 
 test "an older journal doesn't cut off the pages of a file whose header is damaged" {
@@ -122,7 +124,7 @@ test "an older journal doesn't cut off the pages of a file whose header is damag
   commit_leaving_journal("b")
   Fs.files["level/journal"] = earlier
   Fs.files["level/pages"][9] ^= 1
-  expect open(find("level"), each(Access.all)) fails Damage.bad_journal
+  expect open_pager(each(Access.all)) fails Damage.bad_journal
 }
 
 // A version of the file, the journal that made it, and the versions that this may be laid over.
@@ -163,13 +165,13 @@ test "a journal is accepted over just the files that a crash could leave with it
     for other_index, other in versions {
       Fs.files["level/pages"] = other.pages
       if not version.fits.has(other_index) {
-        expect open(find("level"), :reading) fails Damage.bad_journal
+        expect open_pager(:reading) fails Damage.bad_journal
         continue
       }
 
-      expect open(find("level"), :reading).record() == "{index}".bytes
+      expect open_pager(:reading).record() == "{index}".bytes
       Fs.files["level/pages"][9] ^= 1  // The crash may have torn the header, too.
-      expect open(find("level"), :reading).record() == "{index}".bytes
+      expect open_pager(:reading).record() == "{index}".bytes
     }
   }
 }

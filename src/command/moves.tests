@@ -3,14 +3,14 @@ import file_details
 import io
 import sim
 import server/scenarios { CommandResult, read_file_bytes, run_command }
+import ../journal { room_for_journal_only }
 import ../main { by_hand, cave_pages, names_in, output, posts, refusal, with_cave, with_new_cave }
-import ../page
 
 fn set_free_bytes(count: Int) {
   scenarios.main_host().edit_disk(disk => { disk.free_bytes = count })
 }
 
-fn level_files(folder: Str) -> (List<u8>?, List<u8>?) {
+fn pages_and_journal(folder: Str) -> (List<u8>?, List<u8>?) {
   (read_file_bytes("{folder}/pages"), read_file_bytes("{folder}/journal"))
 }
 
@@ -26,7 +26,7 @@ fn with_cave_and_hill(scene: fn()) {
   with_new_cave(() => {
     by_hand(() => file_details.make_symlink("cave", "current"))
     expect output("new hill") == ""
-    set_free_bytes(2 * page.size + 500)
+    set_free_bytes(room_for_journal_only(pages: 2))
     expect run_command("fill hill -9,-9 -5,-5").stderr.contains("only in the journal")
     set_free_bytes(1 << 30)
     scene()
@@ -133,9 +133,9 @@ test "whenever its path is switched, a stamp changes its own level and no other"
   set_time_limit(120s)
   (switch, mishap) = (each(Switch.all), each(Mishap.all))
   with_cave_and_hill(() => {
-    hill = level_files("hill")
+    hill = pages_and_journal("hill")
     outcome = meddled_batch(mishap, () => switch.make())
-    expect level_files(switch.other) == hill
+    expect pages_and_journal(switch.other) == hill
     expect output("check {switch.own}") == "ok\n"
     is_saved = output("point {switch.own} 1,1") == "solid\n"
     match mishap {
@@ -149,12 +149,13 @@ test "whenever its path is switched, a stamp changes its own level and no other"
 test "a command that's waiting its turn keeps to its level" with scenarios {
   (switch, command) = (each(Switch.all), each(waiting_commands))
   with_cave_and_hill(() => {
-    hill = level_files("hill")
+    hill = pages_and_journal("hill")
     expect output("new twin") == ""
     expected = run_command(command.replace("current", "twin").replace("spare", "twin/spare"))
     expect meddled_wait(command, () => switch.make()) == expected
-    expect level_files(switch.own) == level_files("twin") and level_files(switch.other) == hill
-    expect level_files("spare") == level_files("twin/spare")
+    expect pages_and_journal(switch.own) == pages_and_journal("twin")
+      and pages_and_journal(switch.other) == hill
+    expect pages_and_journal("spare") == pages_and_journal("twin/spare")
   })
 }
 
@@ -163,7 +164,7 @@ test "a copy that's put back during a batch stays as it was put" with scenarios 
   with_cave(() => {
     by_hand(() => file_details.make_symlink("cave", "current"))
     expect output("copy cave kept") == ""
-    kept = level_files("kept")
+    kept = pages_and_journal("kept")
     if is_stale { expect output("carve cave 0,0 5,5") == "" }
     batch = scenarios.start_command("batch current")
     batch.type_text(posts(0, 9))
@@ -171,7 +172,7 @@ test "a copy that's put back during a batch stays as it was put" with scenarios 
     put_back.make()
     batch.close_input()
     expect outcome_of(batch) == replaced()
-    expect level_files("cave") == kept and output("point cave 1,1") == "solid\n"
+    expect pages_and_journal("cave") == kept and output("point cave 1,1") == "solid\n"
   })
 }
 
@@ -180,7 +181,7 @@ test "whenever a copy is put back, a stamp leaves it alone and says what happene
   (put_back, mishap) = (each(PutBack.all), each(Mishap.all))
   with_cave_and_hill(() => {
     expect output("copy cave kept") == ""
-    kept = level_files("kept")
+    kept = pages_and_journal("kept")
     outcome = meddled_batch(mishap, () => put_back.make())
 
     // A killed stamp can't take its journal away, so whoever saw one there has to, as README.md
@@ -189,7 +190,7 @@ test "whenever a copy is put back, a stamp leaves it alone and says what happene
       by_hand(() => io.remove("cave/journal"))
     }
 
-    expect level_files("cave") == kept
+    expect pages_and_journal("cave") == kept
     is_saved = output("point old 1,1") == "solid\n"
     expect is_saved or outcome.exit_code != 0
     if mishap == :no_mishap {
@@ -203,15 +204,17 @@ test "a command whose level is replaced while it waits its turn says so" with sc
   (put_back, command) = (each(PutBack.all), each(waiting_commands))
   with_cave_and_hill(() => {
     expect output("copy cave kept") == ""
-    kept = level_files("kept")
+    kept = pages_and_journal("kept")
     expect meddled_wait(command, () => put_back.make()) == replaced()
-    expect level_files("cave") == kept and level_files("old") == kept and names_in("spare") is none
+    expect pages_and_journal("cave") == kept
+      and pages_and_journal("old") == kept
+      and names_in("spare") is none
   })
 }
 
 test "a journal that's put back with its pages isn't taken for the stamp's own" with scenarios {
   with_cave_and_hill(() => {
-    (empty, hill) = (cave_pages(), level_files("hill"))
+    (empty, hill) = (cave_pages(), pages_and_journal("hill"))
     outcome = meddled_batch(each(:no_mishap, :full_disk), () => {
       // This is once the stamp has saved its journal, and before it has written its pages.
       if read_file_bytes("cave/journal") is not none and cave_pages() == empty {
@@ -222,6 +225,8 @@ test "a journal that's put back with its pages isn't taken for the stamp's own" 
       }
     })
 
-    if names_in("hill") == [] { expect outcome == replaced() and level_files("cave") == hill }
+    if names_in("hill") == [] {
+      expect outcome == replaced() and pages_and_journal("cave") == hill
+    }
   })
 }
