@@ -10,6 +10,7 @@ import file_details
 import io
 import unix { Metadata }
 import ./page { Damage, Kind, Number }
+import ./place { Access, Place }
 
 data Journal {
   // How many pages the file had before. All that come after those are in `images`.
@@ -23,90 +24,16 @@ data Journal {
 
 Journal is Bytes { is_saved = true }
 
-pub type Access = reading | writing
-
-// Which level a command is for: a folder and the file of pages in it. Their names may come to lead
-// to another level, so both are held open.
-pub type Place {
-  folder: io.Folder,
-  pages: io.File,
-  pages_name: Text,
-  link: io.Stat?,  // `pages` itself, if that's a link to `pages_name`
-}
-
 // It holds the folder's lock, which readers share.
 pub type PageFile {
   place: Place,
   lock: io.Lock,
-  file: io.File,
   as_locked: Metadata,  // the file's, when the lock was taken
   journal: Journal,
 }
 
-pub data NoLevel { folder: Text }
-pub data Replaced { folder: Text }
-pub data NamedJournal { folder: Text }
-
-pub NamedJournal is Shown {
-  fn text(self) -> LogLine {
-    "can't make a level at {@folder}: the name \"journal\" is kept for a level's own file"
-  }
-}
-
 // Where a change that has been committed is. Either way, it will survive a crash.
 pub type Saved = in_place | in_journal(io.Error)
-
-// Makes a file of these pages, unless the folder already has one, or a journal.
-pub fn create(path: Path, images: [u8]) {
-  // Whatever the folder holds is someone's, so nothing is removed or replaced.
-  claim never uses files except [
-    files.read,
-    io.Folder.open_or_create,
-    io.Folder.lock,
-    io.Folder.save_new,
-  ]
-  claim if succeeds { io.Folder.save_new(data: images) returned _ }
-
-  // A folder in the place of another level's journal would stop that level from opening.
-  if path.display().split('/').has("journal") { fail NamedJournal { folder: "{path}" } }
-  folder = io.Folder.open_or_create(path)
-  _lock = folder.lock()
-  if folder.exists("pages") { fail io.error(path, :exists) }
-  if folder.exists("journal") { fail folder.error("journal", :exists) }
-  folder.save_new("pages", images)
-}
-
-// Settles which level a command is for. It takes no lock, so it holds nobody up.
-pub fn find(path: Path) -> Place {
-  claim never uses files except [files.read, io.Folder.open_to_edit]
-
-  folder = io.Folder.open_to_edit(path) catch io.Error { reason: :missing | :not_folder, .. } {
-    fail NoLevel { folder: "{path}" }
-  }
-
-  // A `create` that was cut short may leave an empty folder, which is the same as none.
-  entry = folder.stat("pages") else fail NoLevel { folder: "{path}" }
-  if entry.kind != :link {
-    return Place { pages: folder.open("pages"), folder, pages_name: "pages", link: none }
-  }
-
-  // An open folder follows no links, so this needs the path, which may have been switched.
-  pages_name = file_details.resolve_inside_text(path, "pages", :follow)
-  if not is_same_file(io.stat(path), folder.stat()) { fail Replaced { folder: folder.name } }
-  Place { pages: folder.open(pages_name), folder, pages_name, link: entry }
-}
-
-fn is_same_file(first: io.Stat?, second: io.Stat?) -> Bool {
-  first is some(one) and second is some(other) and one.is_same_file(other)
-}
-
-// Whether the folder still has the pages that were found in it.
-fn Place.is_intact(self) -> Bool {
-  is_same_file(@folder.stat(@pages_name), @pages.stat())
-    and (@link is none or @folder.stat("pages") == @link)
-}
-
-fn Place.replaced(self) -> Replaced { Replaced { folder: @folder.name } }
 
 pub fn open(take place: Place, access: Access) -> PageFile {
   // Nothing is read before the lock is held, and a writer doesn't share it.
@@ -123,41 +50,20 @@ pub fn open(take place: Place, access: Access) -> PageFile {
     io.Folder.open_to_write,
   ]
 
-  file = place.open_pages(access)
-  lock = place.lock_in_turn(file, access)
-  as_locked = file_details.metadata_of(file)
+  place.reopen(access)
+  lock = place.lock_in_turn(access)
+  as_locked = file_details.metadata_of(place.pages)
   journal = decode(place.folder.read("journal")) catch io.Error { reason: :missing, .. } {
-    Journal { old_page_count: file.size() / page.size, old_headers: [] }
+    Journal { old_page_count: place.pages.size() / page.size, old_headers: [] }
   }
 
   // If the level was replaced during the wait, that wasn't its journal.
   if not place.is_intact() { fail place.replaced() }
 
   // No crash leaves pages that the journal doesn't know of, and a commit would cut them off.
-  opened = PageFile { place, lock, file, as_locked, journal }
-  if opened.file.size() / page.size > opened.page_count() { fail Damage.bad_journal }
+  opened = PageFile { place, lock, as_locked, journal }
+  if opened.place.pages.size() / page.size > opened.page_count() { fail Damage.bad_journal }
   opened
-}
-
-// Readers that kept overlapping would never leave the folder free for a writer. So whoever waits
-// for the folder's lock holds the file's meanwhile, and later readers queue behind a writer there.
-fn Place.lock_in_turn(self, queue: io.File, access: Access) -> io.Lock {
-  queue.lock(shared: access == :reading)
-  lock = @folder.lock(shared: access == :reading)
-  queue.unlock()
-  lock
-}
-
-fn Place.open_pages(self, access: Access) -> io.File {
-  file = match access {
-    :reading => @folder.open(@pages_name)
-    :writing => @folder.open_to_write(@pages_name, create: false, durable: false)
-  } catch io.Error { reason: :missing, .. } {
-    fail @replaced()
-  }
-
-  if not is_same_file(file.stat(), @pages.stat()) { fail @replaced() }
-  file
 }
 
 pub fn PageFile.page_count(self) -> Size {
@@ -171,14 +77,14 @@ pub fn PageFile.read(self, number: Number, kind: Kind) -> List<u8> {
 
 // What the file itself has, whether or not the journal has something else.
 pub fn PageFile.read_in_place(self, number: Number, kind: Kind) -> List<u8> {
-  image = @file.read_exact(Int(number) * page.size, page.size)
+  image = @place.pages.read_exact(Int(number) * page.size, page.size)
   @fail_if_written_over()
   page.unseal(number, kind, image else fail Damage.missing_page(number))
 }
 
 // The lock keeps stamps out, so whoever changed the file was putting a copy back, as `cp` does.
 fn PageFile.fail_if_written_over(self) {
-  (was, now) = (@as_locked, file_details.metadata_of(@file))
+  (was, now) = (@as_locked, file_details.metadata_of(@place.pages))
   if now.size != was.size or now.modified != was.modified { fail @place.replaced() }
 
   // `cp -p` puts that time back, but not the time of the last change of any kind.
@@ -211,7 +117,7 @@ pub fn PageFile.contents(self) -> List<u8> {
     any io.File.read_all(_, _) returned in_place { @differs_only_in_journal(result, in_place) }
   }
 
-  var contents = @file.read_all()
+  var contents = @place.pages.read_all()
   @fail_if_written_over()
   spec as_read = contents
   for index in 0..@page_count() {
@@ -315,9 +221,9 @@ fn PageFile.write_in_place(self, saved: [u8]) {
 
   // A new block whose sync once failed may never reach the disk, unless it's cut off first.
   old_size = @journal.old_page_count * page.size
-  if @file.size() > old_size { @file.resize(old_size) }
-  for number, image in @journal.images { @file.write_at(Int(number) * page.size, image) }
-  @file.sync()
+  if @place.pages.size() > old_size { @place.pages.resize(old_size) }
+  for number, image in @journal.images { @place.pages.write_at(Int(number) * page.size, image) }
+  @place.pages.sync()
 
   if @place.is_intact() {
     // If a power cut brings this journal back, it only repeats what the file has.
@@ -329,7 +235,7 @@ fn PageFile.write_in_place(self, saved: [u8]) {
 }
 
 // This is 0 once the file has been removed.
-fn PageFile.name_count(self) -> Int { file_details.metadata_of(@file).links }
+fn PageFile.name_count(self) -> Int { file_details.metadata_of(@place.pages).links }
 
 fn PageFile.give_up_if_replaced(self, saved: [u8]) {
   // The journal may have the only whole copy of a change, so it stays if the disk can't tell.

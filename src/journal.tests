@@ -2,6 +2,7 @@ import file_details
 import random
 import system { FakeDisk }
 import tasks
+import ./place { create, find }
 
 with Fs, Disk, FileInfo, FileControl = FakeDisk.new()
 

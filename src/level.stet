@@ -2,10 +2,11 @@
 import bytes { Bytes }
 import lru { Lru }
 import ./cropping
-import ./journal { Access, Place, Saved }
+import ./journal { Saved }
 import ./packing
 import ./page { Damage }
 import ./pager { Pager }
+import ./place { Access, Place }
 import ./plane { Point }
 import ./polygons { Piece }
 import ./ray { Ray, Span, Time }
@@ -38,24 +39,24 @@ pub fn create(folder: Path) { pager.create(folder, bytes.encode(Record {})) }
 // Makes a new level that's the same as this one, in a single file.
 pub fn duplicate(folder: Path, new_folder: Path) {
   // The original is only opened to read, and the copy is made as a new level is.
-  claim never uses files except [files.read, journal.find, journal.open, journal.create]
+  claim never uses files except [files.read, place.find, journal.open, place.create]
   claim before journal.open(_, access) { access == :reading }
 
   // Nothing is made until the original has been read, and what's saved is what was read.
-  claim before journal.create(_, saved) {
+  claim before place.create(_, saved) {
     any journal.PageFile.contents(_) returned read_bytes { read_bytes == saved }
   }
 
-  claim if succeeds { journal.create returned _ }
+  claim if succeeds { place.create returned _ }
 
   // One folder is unlocked before the other is locked. Otherwise a copy onto itself would wait
   // forever, and so could two copies that go opposite ways.
   contents = contents_of(folder)
-  journal.create(new_folder, contents)
+  place.create(new_folder, contents)
 }
 
 fn contents_of(folder: Path) -> List<u8> {
-  original = open(journal.find(folder), :reading)
+  original = open(place.find(folder), :reading)
   original.check_header()
   original.pager.contents()
 }

@@ -2,8 +2,8 @@ import file_details
 import io
 import random
 import system { FakeDisk }
-import ./journal { Replaced, find }
 import ./model { Stamp, at, box }
+import ./place { Replaced, find }
 import ./plane { Position }
 import ./polygon_model
 import ./request { Request }

@@ -1,9 +1,10 @@
 // The command that drives the engine. README.md describes it.
 import cli
 import io
-import ./journal { NamedJournal, NoLevel, Place, Replaced }
+import ./journal
 import ./level
 import ./page { Damage }
+import ./place { NamedJournal, NoLevel, Place, Replaced }
 import ./request { BadLine, BadRequest, Request }
 import ./shape { BadShape }
 
@@ -29,8 +30,8 @@ const exit_damaged: u8 = 3
 // Once a level exists, nothing writes to it but a commit, which goes by way of the journal.
 claim never uses files except [
   files.read,
-  journal.create,
-  journal.find,
+  place.create,
+  place.find,
   journal.open,
   journal.PageFile.commit,
 ]
@@ -45,22 +46,22 @@ fn run(command: Command) {
     :ray(folder, from, through) => serve_one(folder, request.parse(:ray, [from, through]))
     :outline(folder, corners) => serve_one(folder, request.parse(:outline, corners))
     :batch(folder) => serve_batch(folder)
-    :info(folder) => io.write_stdout(level.open(journal.find(folder.path()), :reading).info())
+    :info(folder) => io.write_stdout(level.open(place.find(folder.path()), :reading).info())
     :check(folder) => {
-      level.open(journal.find(folder.path()), :reading).check()
+      level.open(place.find(folder.path()), :reading).check()
       io.write_stdout("ok\n")
     }
   }
 }
 
-fn serve_one(folder: cli.File, one: Request) { serve(journal.find(folder.path()), [one]) }
+fn serve_one(folder: cli.File, one: Request) { serve(place.find(folder.path()), [one]) }
 
 fn serve_batch(folder: cli.File) {
   // The input may be slow to come, and it's for the level that's there now. If there's none, a bad
   // line is still reported first.
-  found: Place? = journal.find(folder.path()) catch _ { none }
+  found: Place? = place.find(folder.path()) catch _ { none }
   requests = request.parse_lines(io.read_stdin())
-  serve(found else journal.find(folder.path()), requests)
+  serve(found else place.find(folder.path()), requests)
 }
 
 // The answers are printed once the lock is released, so that a slow reader holds nobody up.
@@ -93,11 +94,8 @@ fn main() -> u8 {
   command = cli.read<Command>("ground") catch e { return cli.report(e) }
   run(command) catch e {
     return match e {
-      io.Error(problem) => io.report(exit_failed, "ground: {problem}")
-      NoLevel(missing) => io.report(exit_failed, "ground: there's no level at {missing.folder}")
-      Replaced(lost) =>
-        io.report(exit_failed, "ground: the level at {lost.folder} was removed or replaced")
-      NamedJournal(problem) => io.report(exit_failed, "ground: {problem}")
+      io.Error(_) | NoLevel(_) | Replaced(_) | NamedJournal(_) =>
+        io.report(exit_failed, "ground: {e}")
       BadRequest(problem) => io.report(exit_bad_request, "ground: {problem.message}")
       BadShape(problem) => io.report(exit_bad_request, "ground: {problem.message}")
       BadLine(line) => io.report(exit_bad_request, "ground: line {line.number}: {line.problem}")

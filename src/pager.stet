@@ -4,8 +4,9 @@
 // each holds the number of the next, or 0, and then the numbers of others.
 import bytes { Bytes }
 import crc
-import ./journal { Access, PageFile, Place, Saved }
+import ./journal { PageFile, Saved }
 import ./page { Damage, Number }
+import ./place { Access, Place }
 
 const header_page: Number = 0
 const number_size = 4
@@ -24,7 +25,7 @@ Header is Bytes { is_saved = true }
 pub type Pager { file: PageFile, header: Header }
 
 pub fn create(folder: Path, record: [u8]) {
-  journal.create(folder, page.seal(header_page, :header, bytes.encode(Header { record })))
+  place.create(folder, page.seal(header_page, :header, bytes.encode(Header { record })))
 }
 
 pub fn open(take place: Place, access: Access) -> Pager {

@@ -1,7 +1,8 @@
 import io
 import random
 import system { FakeDisk }
-import ./journal { find, room_for_journal_only }
+import ./journal { room_for_journal_only }
+import ./place { find }
 
 with Fs, Disk, FileInfo, FileControl = FakeDisk.new()
 
