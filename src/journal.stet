@@ -4,13 +4,14 @@
 // Its pages are then written in place, and the journal is removed. If a crash leaves the journal
 // there, its pages are read instead of the file's, and they go out again with the next change. So
 // there's no separate repair, and a reader never writes.
+//
+// place.stet finds and locks the file, and watch.stet notices if it's replaced.
 import bytes { Bytes }
 import crc
-import file_details
 import io
-import unix { Metadata }
 import ./page { Damage, Kind, Number }
 import ./place { Access, Place }
+import ./watch { Watch }
 
 data Journal {
   // How many pages the file had before. All that come after those are in `images`.
@@ -25,12 +26,7 @@ data Journal {
 Journal is Bytes { is_saved = true }
 
 // It holds the folder's lock, which readers share.
-pub type PageFile {
-  place: Place,
-  lock: io.Lock,
-  as_locked: Metadata,  // the file's, when the lock was taken
-  journal: Journal,
-}
+pub type PageFile { place: Place, lock: io.Lock, watch: Watch, journal: Journal }
 
 // Where a change that has been committed is. Either way, it will survive a crash.
 pub type Saved = in_place | in_journal(io.Error)
@@ -52,16 +48,15 @@ pub fn open(take place: Place, access: Access) -> PageFile {
 
   place.reopen(access)
   lock = place.lock_in_turn(access)
-  as_locked = file_details.metadata_of(place.pages)
+  started = watch.start(place)
   journal = decode(place.folder.read("journal")) catch io.Error { reason: :missing, .. } {
     Journal { old_page_count: place.pages.size() / page.size, old_headers: [] }
   }
 
-  // If the level was replaced during the wait, that wasn't its journal.
-  if not place.is_intact() { fail place.replaced() }
+  watch.check_after_wait(place)
 
   // No crash leaves pages that the journal doesn't know of, and a commit would cut them off.
-  opened = PageFile { place, lock, as_locked, journal }
+  opened = PageFile { place, lock, watch: started, journal }
   if opened.place.pages.size() / page.size > opened.page_count() { fail Damage.bad_journal }
   opened
 }
@@ -78,19 +73,8 @@ pub fn PageFile.read(self, number: Number, kind: Kind) -> List<u8> {
 // What the file itself has, whether or not the journal has something else.
 pub fn PageFile.read_in_place(self, number: Number, kind: Kind) -> List<u8> {
   image = @place.pages.read_exact(Int(number) * page.size, page.size)
-  @fail_if_written_over()
+  @watch.check_after_read(@place)
   page.unseal(number, kind, image else fail Damage.missing_page(number))
-}
-
-// The lock keeps stamps out, so whoever changed the file was putting a copy back, as `cp` does.
-fn PageFile.fail_if_written_over(self) {
-  (was, now) = (@as_locked, file_details.metadata_of(@place.pages))
-  if now.size != was.size or now.modified != was.modified { fail @place.replaced() }
-
-  // `cp -p` puts that time back, but not the time of the last change of any kind.
-  is_explained =
-    (now.mode, now.user, now.group, now.links) != (was.mode, was.user, was.group, was.links)
-  if now.changed != was.changed and not is_explained { fail @place.replaced() }
 }
 
 // The file's bytes with the journal's pages written in, so that they need no journal beside them.
@@ -118,7 +102,7 @@ pub fn PageFile.contents(self) -> List<u8> {
   }
 
   var contents = @place.pages.read_all()
-  @fail_if_written_over()
+  @watch.check_after_read(@place)
   spec as_read = contents
   for index in 0..@page_count() {
     invariant contents.size >= index * page.size and @differs_only_in_journal(contents, as_read)
@@ -161,7 +145,7 @@ pub fn PageFile.may_replace_header(self, header: [u8]) -> Bool {
 pub fn PageFile.commit(take self) -> Saved {
   // A journal is saved only beside the pages that it was made for.
   claim before io.Folder.save(_, _, _, _, _) {
-    PageFile.fail_if_written_over returned _ and last Place.is_intact returned true
+    Watch.fail_if_written_over returned _ and last Place.is_intact returned true
   }
 
   // Nothing is overwritten until the journal is safe. It stays until the pages are safe too, or are
@@ -197,49 +181,46 @@ pub fn PageFile.commit(take self) -> Saved {
   }
 
   saved = encode(@journal)
-  @fail_if_written_over()
-
-  // A hard link that has been made meanwhile may be another level, which would get the change too.
-  if @name_count() > @as_locked.links or not @place.is_intact() { fail @place.replaced() }
+  @watch.check_before_saving(@place)
   @place.folder.save("journal", saved) catch e {
-    @give_up_if_replaced(saved)
+    if watch.is_replaced_after_failure(@place) { @give_up(saved) }
     fail e
   }
 
-  @write_in_place(saved) catch io.Error(e) {
-    @give_up_if_replaced(saved)
+  {
+    if watch.is_removed_before_writing(@place) { @give_up(saved) }
+    @write_in_place()
+    @clear_journal(saved)
+  } catch io.Error(e) {
+    if watch.is_replaced_after_failure(@place) { @give_up(saved) }
     return :in_journal(e)
   }
 
   :in_place
 }
 
-// No lock stops a person from swapping the pages meanwhile. If they've only been moved, they still
-// get the change, since the journal may hold earlier ones that they lack.
-fn PageFile.write_in_place(self, saved: [u8]) {
-  if @name_count() == 0 { @give_up_if_replaced(saved) }
-
+fn PageFile.write_in_place(self) {
   // A new block whose sync once failed may never reach the disk, unless it's cut off first.
+  file = @place.pages
   old_size = @journal.old_page_count * page.size
-  if @place.pages.size() > old_size { @place.pages.resize(old_size) }
-  for number, image in @journal.images { @place.pages.write_at(Int(number) * page.size, image) }
-  @place.pages.sync()
-
-  if @place.is_intact() {
-    // If a power cut brings this journal back, it only repeats what the file has.
-    return @place.folder.remove("journal", durable: false)
-  }
-
-  @take_back_journal(saved)
-  if @name_count() == 0 { fail @place.replaced() }
+  if file.size() > old_size { file.resize(old_size) }
+  for number, image in @journal.images { file.write_at(Int(number) * page.size, image) }
+  file.sync()
 }
 
-// This is 0 once the file has been removed.
-fn PageFile.name_count(self) -> Int { file_details.metadata_of(@place.pages).links }
+// The pages have the whole change now, so its journal can go.
+fn PageFile.clear_journal(self, saved: [u8]) {
+  if watch.is_replaced_after_writing(@place) {
+    @take_back_journal(saved)
+    watch.check_only_moved(@place)
+  } else {
+    // If a power cut brings this journal back, it only repeats what the file has.
+    @place.folder.remove("journal", durable: false)
+  }
+}
 
-fn PageFile.give_up_if_replaced(self, saved: [u8]) {
-  // The journal may have the only whole copy of a change, so it stays if the disk can't tell.
-  if @place.is_intact() catch _ { true } { return }
+// Fails a change whose level has been replaced, and leaves nothing of it in the folder.
+fn PageFile.give_up(self, saved: [u8]) {
   @take_back_journal(saved)
   fail @place.replaced()
 }
