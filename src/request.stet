@@ -47,36 +47,46 @@ pub fn parse(verb: Verb, words: [Text]) -> Request {
 
 pub data BadLine { number: Int, problem: LogLine }
 
-// Reads a request from each line. A # starts a comment, and blank lines are skipped.
+// Reads a batch's requests, or fails at its first bad line.
 pub fn parse_lines(input: [u8]) -> List<Request> {
-  finished_lines = input.count(byte => byte == '\n')
+  newlines = input.count(byte => byte == '\n')
   var requests = List<Request>(), number = 0
   for line in input.split('\n') {
     number += 1
-
-    // Its writer may have meant what follows as another line, which a comment would swallow.
-    if line.cut('\r').1 is some(rest) and not rest.trim().is_empty() {
-      fail BadLine { number, problem: BadRequest.carriage_return.message }
-    }
-
-    words = line.cut('#').0.words().map(word => word.utf8_lossy())
-    if words.is_empty() { continue }
-    request = parse_words(words) catch e {
-      fail match e {
-        BadRequest(problem) => BadLine { number, problem: problem.message }
-        BadShape(problem) => BadLine { number, problem: problem.message }
+    parsed = parse_line(line, has_newline: number <= newlines) catch e {
+      problem = match e {
+        BadRequest(bad) => bad.message
+        BadShape(bad) => bad.message
       }
+
+      fail BadLine { number, problem }
     }
 
-    // A pipe ends the same way if its writer dies, and part of a stamp can spell another shape.
-    if number > finished_lines and request is :stamp(_, _) {
-      fail BadLine { number, problem: BadRequest.unfinished_stamp.message }
-    }
-
-    requests.push(request)
+    if parsed is some(request) { requests.push(request) }
   }
 
   requests
+}
+
+// This is none if the line is blank, or is only a comment.
+fn parse_line(line: [u8], has_newline: Bool) -> Request? {
+  words = words_in(line)
+  if words.is_empty() { return none }
+  request = parse_words(words)
+
+  // A pipe ends the same way if its writer dies, and part of a stamp can spell another shape.
+  if request is :stamp(_, _) and not has_newline { fail BadRequest.unfinished_stamp }
+  request
+}
+
+// The words before any #, which starts a comment.
+fn words_in(line: [u8]) -> List<Text> {
+  // Its writer may have meant what follows as another line, which a comment would swallow.
+  if line.cut('\r').1 is some(rest) and not rest.trim().is_empty() {
+    fail BadRequest.carriage_return
+  }
+
+  line.cut('#').0.words().map(word => word.utf8_lossy())
 }
 
 fn parse_words(words: [Text]) -> Request {
