@@ -4,8 +4,8 @@ import io
 import ./journal
 import ./level
 import ./page { Damage }
-import ./place { NamedJournal, NoLevel, Place, Replaced }
-import ./request { BadLine, BadRequest, Request }
+import ./place { Access, NamedJournal, NoLevel, Place, Replaced }
+import ./request { BadLine, BadRequest, Request, Verb }
 import ./shape { BadShape }
 
 // Carves and fills a level of solid and empty ground. LEVEL is a folder, and a position is X,Y.
@@ -40,12 +40,12 @@ fn run(command: Command) {
   match command {
     :new(folder) => level.create(folder.path())
     :copy(folder, new_folder) => level.duplicate(folder.path(), new_folder.path())
-    :fill(folder, corners) => serve_one(folder, request.parse(:fill, corners))
-    :carve(folder, corners) => serve_one(folder, request.parse(:carve, corners))
-    :point(folder, position) => serve_one(folder, request.parse(:point, [position]))
-    :ray(folder, from, through) => serve_one(folder, request.parse(:ray, [from, through]))
-    :outline(folder, corners) => serve_one(folder, request.parse(:outline, corners))
-    :batch(folder) => serve_batch(folder)
+    :fill(folder, corners) => run_arguments(folder, :fill, corners)
+    :carve(folder, corners) => run_arguments(folder, :carve, corners)
+    :point(folder, position) => run_arguments(folder, :point, [position])
+    :ray(folder, from, through) => run_arguments(folder, :ray, [from, through])
+    :outline(folder, corners) => run_arguments(folder, :outline, corners)
+    :batch(folder) => run_batch(folder)
     :info(folder) => io.write_stdout(level.open(place.find(folder.path()), :reading).info())
     :check(folder) => {
       level.open(place.find(folder.path()), :reading).check()
@@ -54,36 +54,41 @@ fn run(command: Command) {
   }
 }
 
-fn serve_one(folder: cli.File, one: Request) { serve(place.find(folder.path()), [one]) }
+// Runs the one request that's on the command line.
+fn run_arguments(folder: cli.File, verb: Verb, words: [Text]) {
+  one = request.parse(verb, words)
+  io.write_stdout(apply_all(place.find(folder.path()), [one]))
+}
 
-fn serve_batch(folder: cli.File) {
+// Runs the requests that are on standard input.
+fn run_batch(folder: cli.File) {
   // The input may be slow to come, and it's for the level that's there now. If there's none, a bad
   // line is still reported first.
   found: Place? = place.find(folder.path()) catch _ { none }
   requests = request.parse_lines(io.read_stdin())
-  serve(found else place.find(folder.path()), requests)
+  io.write_stdout(apply_all(found else place.find(folder.path()), requests))
 }
 
-// The answers are printed once the lock is released, so that a slow reader holds nobody up.
-fn serve(take place: Place, requests: [Request]) { io.write_stdout(answer(place, requests)) }
+// The claims don't share this with the code, so that one slip can't change both.
+spec fn has_stamp(requests: [Request]) -> Bool { requests.any(one => one is :stamp(_, _)) }
 
-fn answer(take place: Place, requests: [Request]) -> Text {
+// Applies the requests under one lock, and saves their stamps. It leaves the answers to be printed
+// once that lock is released, so that a slow reader holds nobody up.
+fn apply_all(take place: Place, requests: [Request]) -> Text {
   // Stamps that succeed have been committed, and all together.
-  claim if succeeds and requests.any(one => one is :stamp(_, _)) { level.Level.commit returned _ }
+  claim if succeeds and has_stamp(requests) { level.Level.commit returned _ }
   claim level.Level.commit.calls.size <= 1
 
   // Queries alone change nothing.
-  claim if not requests.any(one => one is :stamp(_, _)) { level.Level.commit never called }
+  claim if not has_stamp(requests) { level.Level.commit never called }
 
   // Whoever stamps has the level to themselves.
-  claim before journal.open(_, access) {
-    (access == :writing) == requests.any(one => one is :stamp(_, _))
-  }
+  claim before journal.open(_, access) { (access == :writing) == has_stamp(requests) }
 
-  has_stamps = requests.any(one => one is :stamp(_, _))
-  var opened = level.open(place, if has_stamps { :writing } else { :reading }), answers = ""
+  access: Access = if requests.any(one => one is :stamp(_, _)) { :writing } else { :reading }
+  var opened = level.open(place, access), answers = ""
   for one in requests { opened = one.apply(opened, edit answers) }
-  if has_stamps and opened.commit() is :in_journal(problem) {
+  if access == :writing and opened.commit() is :in_journal(problem) {
     io.print_error("ground: saved, but only in the journal until the next stamp: {problem}")
   }
 
