@@ -57,7 +57,7 @@ pub fn duplicate(folder: Path, new_folder: Path) {
 
 fn contents_of(folder: Path) -> List<u8> {
   original = open(place.find(folder), :reading)
-  original.check_header()
+  original.check_root_page()
   original.pager.contents()
 }
 
@@ -254,14 +254,15 @@ pub fn Level.outline(self, window: Shape) -> List<Piece> {
   polygons.of(cropping.crop(@root, window, link => load(@pager, link)))
 }
 
-// Only the root's page can show that the header is out of date.
-fn Level.check_header(self) {
+// Fails unless the root's page is the one that the header's link describes. Nothing else can show
+// that the header is out of date.
+fn Level.check_root_page(self) {
   if @record.root is some(link) { _ = load(@pager, link) }
 }
 
 // A line for each fact, as a name and a number.
 pub fn Level.info(self) -> Text {
-  @check_header()
+  @check_root_page()
 
   """
     stamps {@record.stamps}
@@ -281,7 +282,6 @@ pub fn Level.check(self) {
   var used = List<page.Number>()
   @check_branch(@root, region.world(), 0, edit used)
   @pager.check(used)
-  @pager.check_free_list()
 }
 
 // The branch is on page `number`. Rebuilding relies on each of its lines crossing its cell.

@@ -125,7 +125,7 @@ fn Pager.free_checksum(self) -> u32 {
 }
 
 // Fails unless the chain is the one that the header was saved with.
-pub fn Pager.check_free_list(self) {
+fn Pager.check_free_list(self) {
   if @header.free_checksum is some(sum) and sum != @free_checksum() { fail Damage.bad_free_list }
 }
 
@@ -152,8 +152,14 @@ pub fn Pager.commit(take self, record: [u8]) -> Saved {
   file.commit()
 }
 
-// Fails unless every page is the header, one of `used` or free, and only one of those.
+// Checks all that the pager keeps, given the pages that its caller has in use.
 pub fn Pager.check(self, used: [Number]) {
+  @check_accounted_for(used)
+  @check_free_list()
+}
+
+// Fails unless every page is the header, one of `used` or free, and only one of those.
+fn Pager.check_accounted_for(self, used: [Number]) {
   var seen = Set<Number>()
   @mark(header_page, edit seen)
   for number in used { @mark(number, edit seen) }

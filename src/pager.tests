@@ -41,7 +41,7 @@ test "no page is handed out twice or lost, and the file grows only when it's ful
 
     most = max(most, held.size)
     expect pager.page_count() == 1 + most
-    pager.check(held.keys())
+    pager.check_accounted_for(held.keys())
     for number, byte in held { expect pager.read(number) == [byte] }
   }
 }
@@ -55,15 +55,15 @@ test "more free pages than one page can list are all used again" {
   expect pager.record() == "next".bytes and pager.free_count() == 1100
 
   for _ in 0..1100 { _ = pager.add("b") }
-  pager.check(numbers)
+  pager.check_accounted_for(numbers)
 }
 
 test "a page that's lost or used twice is found" {
   var pager = open_new()
   (first, second) = (pager.add("a"), pager.add("b"))
-  expect pager.check([first]) fails Damage.miscounted_pages
+  expect pager.check_accounted_for([first]) fails Damage.miscounted_pages
   pager.free(second)
-  expect pager.check([second]) fails Damage.miscounted_pages
+  expect pager.check_accounted_for([second]) fails Damage.miscounted_pages
 }
 
 test "an older list of free pages is refused before it can hand out a page that's in use" {
