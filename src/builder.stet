@@ -1,6 +1,6 @@
-// Builds a shallow tree from an outline. Its result is only a proposal, which is compared with the
+// Builds a shallow tree from a boundary. Its result is only a proposal, which is compared with the
 // old branch before it's kept.
-import ./outline { Segment }
+import ./boundary { Segment }
 import ./plane { HalfPlane, Point }
 import ./tree { Tree, join }
 
@@ -13,7 +13,7 @@ const max_candidates = 6
 // A segment's two ends.
 type Ends = (Point, Point)
 
-// The outline must have a segment, since nothing else says which ground the cell has.
+// The boundary must have a segment, since nothing else says which ground the cell has.
 pub fn build(take segments: List<Segment>) -> Tree {
   line = choose_line(segments)
   var front = List<Segment>(), back = List<Segment>()
@@ -52,7 +52,7 @@ fn choose_line(segments: [Segment]) -> HalfPlane {
     }
   }
 
-  candidates.min_by(line => count_sides(line, sample).cost()) else panic("an outline has a segment")
+  candidates.min_by(line => count_sides(line, sample).cost()) else panic("a boundary has a segment")
 }
 
 // At most `most` of the segments, evenly spaced.
@@ -66,7 +66,7 @@ data Counts { front: Int = 0, back: Int = 0, across: Int = 0 }
 fn count_sides(line: HalfPlane, sample: [Ends]) -> Counts {
   var counts = Counts {}
   for (from, to) in sample {
-    match outline.side_of(line, from, to) {
+    match boundary.side_of(line, from, to) {
       :front => counts.front += 1
       :back => counts.back += 1
       :across => counts.across += 1

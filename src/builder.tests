@@ -2,7 +2,7 @@ import random
 import ./model { Stamp, at, box }
 import ./samples { built, row_of_blocks, stamped }
 
-test "a tree that's built from an outline has the same ground" (seed: u64) {
+test "a tree that's built from a boundary has the same ground" (seed: u64) {
   var rng = random.new(seed)
   stamps = model.random_stamps(edit rng, 8, reach: 4, size: 3) + [box(0, 0, 1, 1)]
   tree = built(stamped(stamps))

@@ -1,6 +1,7 @@
-// The solid ground of a tree as polygons with holes, in a form that depends on the ground alone.
+// An outline, which is what the `outline` command answers with: a tree's solid ground as polygons
+// with holes, in a form that depends on the ground alone.
 import ./order { Rank }
-import ./outline { Segment }
+import ./boundary { Segment }
 import ./plane { HalfPlane, Point }
 import ./region
 import ./tree { Tree }
@@ -13,7 +14,7 @@ pub data Piece { outer: Loop, holes: List<Loop> }
 
 // The tree's pages must all be open.
 pub fn of(branch: Tree) -> List<Piece> {
-  var pieces = outline.by_piece(branch, region.world()).map(segments => trace_piece(segments))
+  var pieces = boundary.by_piece(branch, region.world()).map(segments => trace_piece(segments))
   pieces.sort_by(piece => first_two(piece.outer))
   pieces
 }

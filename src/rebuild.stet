@@ -1,6 +1,6 @@
 // Rebuilds the branches that have grown lopsided.
 import ./builder
-import ./outline
+import ./boundary
 import ./plane { Point }
 import ./region { Region }
 import ./tree { Atlas, Link, Tree, join }
@@ -37,7 +37,7 @@ pub fn rebalance<E>(
 
   height = joined.height()
   opened = tree.open_all(joined, load)
-  proposal = builder.build(outline.of(opened, cell))
+  proposal = builder.build(boundary.of(opened, cell))
   chosen = choose(opened, proposal, cell)
   if chosen.height() < height { tally.kept += 1 } else { tally.discarded += 1 }
   tree.settled(chosen)

@@ -125,7 +125,7 @@ fn describe_hit(hit: Point?) -> Text {
   "hit {describe_point(point)}\n"
 }
 
-fn describe_outline(pieces: [Piece]) -> Text {
+pub fn describe_outline(pieces: [Piece]) -> Text {
   var lines = ""
   for piece in pieces {
     lines.add("piece {describe_loop(piece.outer)}\n")

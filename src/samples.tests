@@ -1,7 +1,7 @@
 // Stamps and trees for tests to work on.
 import ./builder
 import ./model { Stamp, box }
-import ./outline
+import ./boundary
 import ./region
 import ./shape
 import ./stamping
@@ -29,6 +29,6 @@ pub fn stamped(stamps: [Stamp]) -> Tree {
 }
 
 // What the builder proposes in place of a whole tree.
-pub fn built(branch: Tree) -> Tree { builder.build(outline.of(branch, region.world())) }
+pub fn built(branch: Tree) -> Tree { builder.build(boundary.of(branch, region.world())) }
 
 pub fn no_pages(_link: Link) -> Tree { panic("these trees are wholly in memory") }

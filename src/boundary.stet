@@ -1,11 +1,12 @@
-// The edges between solid and empty ground in a branch. They describe it without the lines that
-// older stamps left behind.
+// The boundary of a branch: the edges between its solid and its empty ground. They describe it
+// without the lines that earlier stamps left behind. A rebuild starts from `of`, and the `outline`
+// command from `by_piece`, whose edges polygons.stet joins into loops.
 import graph { UnionFind }
 import ./plane { HalfPlane, Point }
 import ./region { Region }
 import ./tree { Leaf, Split, Tree }
 
-// The part of `line` from where it enters `start` to where it leaves `end`. In an outline, the
+// The part of `line` from where it enters `start` to where it leaves `end`. In a boundary, the
 // inside of `line` is the solid side.
 pub data Segment { start: HalfPlane, line: HalfPlane, end: HalfPlane }
 
@@ -37,7 +38,7 @@ fn Segment.reversed(self) -> Segment {
   Segment { start: @end, line: @line.opposite(), end: @start }
 }
 
-// The outline inside `cell`, with each straight run as one segment. The branch's pages must all
+// The boundary inside `cell`, with each straight run as one segment. The branch's pages must all
 // be open.
 pub fn of(branch: Tree, cell: Region) -> List<Segment> {
   var edges = List<Segment>()
@@ -61,7 +62,7 @@ pub fn of(branch: Tree, cell: Region) -> List<Segment> {
   segments
 }
 
-// The outline inside `cell`, as a list for each connected piece of solid ground. Straight runs
+// The boundary inside `cell`, as a list for each connected piece of solid ground. Straight runs
 // aren't joined, so segments meet only at their ends. The branch's pages must all be open.
 pub fn by_piece(branch: Tree, cell: Region) -> List<List<Segment>> {
   // A border has some length, so leaves that meet at a single point aren't connected by it.

@@ -2,8 +2,8 @@ import ./model { Stamp, are_same, at, box }
 import ./plane { Position }
 import ./samples { stamped }
 
-// Expects the outline to run through these corners, with the solid ground on its left.
-fn expect_outline(tree: Tree, corners: [Position]) {
+// Expects the boundary to run through these corners, with the solid ground on its left.
+fn expect_boundary(tree: Tree, corners: [Position]) {
   segments = of(tree, region.world())
   expect segments.size == corners.size
   for index, from in corners {
@@ -14,16 +14,16 @@ fn expect_outline(tree: Tree, corners: [Position]) {
   }
 }
 
-test "empty ground has no outline" { expect_outline(stamped([]), []) }
+test "empty ground has no boundary" { expect_boundary(stamped([]), []) }
 
-test "boxes that touch or overlap have the outline of one box" {
+test "boxes that touch or overlap have the boundary of one box" {
   tree = stamped([box(2, 0, 4, 3), box(0, 0, 2, 3), box(3, 0, 7, 2), box(3, 1, 7, 3)])
-  expect_outline(tree, [at(0, 0), at(7, 0), at(7, 3), at(0, 3)])
+  expect_boundary(tree, [at(0, 0), at(7, 0), at(7, 3), at(0, 3)])
 }
 
 test "a notch breaks an edge in two" {
   tree = stamped([box(0, 0, 6, 3), box(2, 1, 4, 9, :empty)])
-  expect_outline(tree, [
+  expect_boundary(tree, [
     at(0, 0),
     at(6, 0),
     at(6, 3),
