@@ -30,7 +30,7 @@ fn crop_part<E>(branch: Tree, part: Region, load: fn(Link) -> Tree fails E) -> T
   match branch {
     :leaf(:stored(link)) => crop_part(tree.follow(link, load), part, load)
     :leaf(:empty) => :leaf(:empty)
-    :leaf(:solid) => stamping.stamp_piece(:leaf(:empty), part, :solid)
+    :leaf(:solid) => stamping.stamp_part(:leaf(:empty), part, :solid)
     :split(split) => {
       (front, back) = (split.line, split.line.opposite())
       if part.is_inside(front) { return crop_part(split.front, part, load) }

@@ -69,7 +69,7 @@ test "a change that's stuck in the journal goes out with the next one" {
   expect words(3) == ["last", "new", "new"]
 }
 
-test "switching a link during a change doesn't lose another level's change" {
+test "switching a symbolic link during a change doesn't lose another level's change" {
   create_old()
   Fs.free_bytes = room_for_journal_only(pages: 3)
   expect write_all("new", 3) is :in_journal(_)

@@ -32,7 +32,7 @@ pub fn world() -> Region {
   }
 }
 
-// Whether a piece of a stamp has no edge of its own left.
+// Whether a part of a stamp has no edge of its own left.
 pub fn Region.fills_cell(self) -> Bool { @edges.all(edge => edge.is_wall) }
 
 // The edge that ends where the one at `index` starts.

@@ -1,4 +1,4 @@
-// Levels that are moved, relinked or replaced while a command is waiting or working.
+// Levels that are moved, switched or replaced while a command is waiting or working.
 import file_details
 import io
 import sim
@@ -21,7 +21,8 @@ fn outcome_of(process: scenarios.HostProcess) -> CommandResult {
 
 fn replaced() -> CommandResult { refusal(1, "the level at current was removed or replaced") }
 
-// `cave` is empty, and `current` is a link to it. `hill` has a stamp that only reached its journal.
+// `cave` is empty, and `current` is a symbolic link to it. `hill` has a stamp that only reached its
+// journal.
 fn with_cave_and_hill(scene: fn()) {
   with_new_cave(() => {
     by_hand(() => file_details.make_symlink("cave", "current"))
@@ -35,13 +36,13 @@ fn with_cave_and_hill(scene: fn()) {
 
 // Ways to make `current` lead to another level, and the folders that the two are in afterward.
 table Switch | own: Str | other: Str {
-  link       | "cave"   | "hill"
+  symlink    | "cave"   | "hill"
   folders    | "moved"  | "cave"
 }
 
 fn Switch.make(self) {
   by_hand(() => match self {
-    :link => {
+    :symlink => {
       io.remove("current")
       file_details.make_symlink("hill", "current")
     }

@@ -26,7 +26,7 @@ test "a path that ends in a dot means the folder before it" with scenarios {
   })
 }
 
-test "a level's file of pages may be a link to another file in its folder" with scenarios {
+test "a level's file of pages may be a symbolic link within its folder" with scenarios {
   folder = each("cave", "cave/.")
   with_cave(() => {
     by_hand(() => {
