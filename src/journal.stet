@@ -19,7 +19,7 @@ data Journal {
   images: Map<Number, List<u8>> = Map(),
 
   // The checksums of the headers that it replaces, one for each change that it holds. This is none
-  // if an earlier version of the program began the journal.
+  // if the journal was begun in format 1 or 2 (see level.stet).
   old_headers: List<u32>? = none,
 }
 

@@ -1,4 +1,12 @@
 // A level on disk: stamps and queries on a tree that's read a page at a time.
+//
+// A level's files have had three formats. All of them are read, and none is converted.
+// - Format 1 lacked `Link.checksum` and `Header.free_checksum`, which tell a page from an
+//   out-of-date version of itself, and `Header.commits`, which shows that a journal is out of date.
+//   Its links have a tag of their own, `nodes.format_1_link_tag`.
+// - Format 2 has those. Like format 1, it lacked `Journal.old_headers`, which ties a journal to the
+//   pages that it was made for.
+// - Format 3 is today's. Its pages are the same as format 2's.
 import bytes { Bytes }
 import lru { Lru }
 import ./cropping

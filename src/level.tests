@@ -130,15 +130,15 @@ fn expect_ground(stamps: [Stamp], points: [Point]) {
   }
 }
 
-// The first version of the program saved this, with no checksums in its links. It filled these 400
-// posts, and then carved away all but the first 200, which left two pages free.
-const first_format: [u8] = embed "golden/first_format.pages"
+// To make this level, 400 posts were filled, and then all but the first 200 were carved away, which
+// left two pages free.
+const format_1_pages: [u8] = embed "golden/format_1.pages"
 
-test "a level in the first format can be read and stamped" {
+test "a level in format 1 can be read and stamped" {
   posts = List.filled_by(400, i => box(3 * i, 0, 3 * i + 2, 10 + i))
   var stamps = posts + [box(600, -1, 1300, 999, :empty)]
   io.make_folders("level")
-  io.save("level/pages", first_format)
+  io.save("level/pages", format_1_pages)
   for next in [[], [box(0, 2, 9, 4, :empty)], posts[200..]] {
     if not next.is_empty() { commit_stamps(next) }
     stamps.extend(next)
@@ -149,17 +149,16 @@ test "a level in the first format can be read and stamped" {
   }
 }
 
-// An earlier version left this, with no list of old headers, as it filled 0,0 to 5,5 in a new
-// level.
-const first_journal: [u8] = embed "golden/first_format.journal"
+// This was left by a stamp that filled 0,0 to 5,5 in a new level.
+const format_2_journal: [u8] = embed "golden/format_2.journal"
 
-test "a journal in the first format keeps its stamp, and is refused once it's out of date" {
+test "a journal in format 2 keeps its stamp, and is refused once it's out of date" {
   create("level")
-  io.save("level/journal", first_journal)
+  io.save("level/journal", format_2_journal)
   commit_stamps([box(7, 7, 9, 9)])
   expect_ground([box(0, 0, 5, 5), box(7, 7, 9, 9)], model.grid(9))
 
-  io.save("level/journal", first_journal)
+  io.save("level/journal", format_2_journal)
   expect open_level(:reading) fails Damage.bad_journal
 }
 
@@ -290,9 +289,9 @@ test "after a power cut at any moment of a stamp, a copy has the stamp just if i
   expect_copy(if has_stamp { after } else { before })
 }
 
-test "a copy has a stamp that only reached the journal, even in the first format" {
+test "a copy has a stamp that only reached the journal, even in format 2" {
   create("level")
-  io.save("level/journal", first_journal)
+  io.save("level/journal", format_2_journal)
   duplicate("level", "spare")
   var spare = open(find("spare"), :reading)
   spare.check()
@@ -303,15 +302,15 @@ test "a copy doesn't hide a journal that was made for another version of the pag
   create("level")
   commit_stamps([box(7, 7, 9, 9)])
   commit_stamps([box(1, 7, 3, 9)])
-  io.save("level/journal", first_journal)
+  io.save("level/journal", format_2_journal)
   expect duplicate("level", "spare") fails Damage.bad_journal
   expect not io.exists("spare")
 }
 
-test "a level in the first format is copied as it is" {
+test "a level in format 1 is copied as it is" {
   io.make_folders("level")
-  io.save("level/pages", first_format)
-  expect_copy(first_format)
+  io.save("level/pages", format_1_pages)
+  expect_copy(format_1_pages)
 }
 
 test "damage below the root's page is copied, and is found in the copy" {

@@ -11,7 +11,7 @@ import ./tree { Link, Tree, join }
 
 const empty_tag: u8 = 0
 const solid_tag: u8 = 1
-const old_link_tag: u8 = 2  // a link with no checksum
+const format_1_link_tag: u8 = 2  // a link with no checksum
 const line_tag: u8 = 3
 const link_tag: u8 = 4
 
@@ -29,7 +29,7 @@ spec fn top_bytes(branch: Tree) -> List<u8> {
     :leaf(:stored(link)) => if link.checksum is some(sum) {
       [link_tag] + link_bytes(link) + leb128.signed_encoding(sum)
     } else {
-      [old_link_tag] + link_bytes(link)
+      [format_1_link_tag] + link_bytes(link)
     }
     :split(split) =>
       [line_tag] + numbers_bytes(split.line.a, split.line.b, split.line.c, split.settled_height)
@@ -82,7 +82,7 @@ fn put_top(edit out: List<u8>, branch: Tree) {
     :leaf(:empty) => out.push(empty_tag)
     :leaf(:solid) => out.push(solid_tag)
     :leaf(:stored(link)) => {
-      out.push(if link.checksum is none { old_link_tag } else { link_tag })
+      out.push(if link.checksum is none { format_1_link_tag } else { link_tag })
       put_numbers(edit out, Int(link.page), Int(link.height), link.size, Int(link.depth))
       if link.checksum is some(sum) { leb128.put_signed(edit out, Int(sum)) }
     }
@@ -150,7 +150,7 @@ fn decode_node(edit input: cursor.Cursor, edit stack: List<Tree>) -> Tree? {
   match input.u8() {
     nodes.empty_tag => Tree.leaf(:empty)
     nodes.solid_tag => Tree.leaf(:solid)
-    nodes.old_link_tag => Tree.leaf(:stored(try read_link(edit input)))
+    nodes.format_1_link_tag => Tree.leaf(:stored(try read_link(edit input)))
     nodes.link_tag => {
       link = try read_link(edit input)
       Tree.leaf(:stored(Link { ..link, checksum: try u32.of(read_number(edit input)) }))

@@ -16,8 +16,8 @@ data Header {
   free_count: Number = 0,
   free_list: Number = 0,
   record: List<u8> = [],       // what the caller needs in order to find the rest
-  free_checksum: u32? = none,  // of the whole chain, unless the program's first version saved it
-  commits: Size = 0,
+  free_checksum: u32? = none,  // of the whole chain, or none in format 1 (see level.stet)
+  commits: Size = 0,           // how many changes have been saved, apart from any in format 1
 }
 
 Header is Bytes { is_saved = true }

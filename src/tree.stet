@@ -6,7 +6,7 @@ import ./plane { HalfPlane, Point }
 // is the most pages that are read on the way to one of its leaves.
 //
 // `checksum` is that of the page's contents, and tells them from whatever the page held before.
-// Only links that the first version of the program saved have none.
+// Only links in format 1 have none. level.stet lists the formats.
 pub data Link { page: page.Number, height: u32, size: Size, depth: u32, checksum: u32? = none }
 
 // Only part of a tree is in memory. It ends wherever a page hasn't been opened.
