@@ -13,6 +13,7 @@ There are none.
 6. Two people who stamp at once both get their stamps, and nobody sees half of one.
 7. Damage to a level's files is reported, and is never taken for ground. That includes a page that's
    an older version of itself, and a journal that was made for another version of the pages.
+   README.md gives the gaps for levels from earlier versions.
 8. A point in a window is solid exactly when it's inside a piece of the window's outline and in none
    of that piece's holes, by the rule for edges.
 9. The same ground gives the same outline, byte for byte, whatever stamps and rebuilds made it.
@@ -22,55 +23,55 @@ There are none.
     `pages` that's swapped or shared by hand.
 
 ## Other rules
-- A point that no stamp covers is empty. To carve caves, fill a large box first.
+
+### Ground
 - A shape's corners may go either way around, repeat, or lie along an edge. A shape with no area, a
   dent or edges that cross is refused, as a stamp or as a window.
 - A ray that starts on a solid point hits there. A hit on a box's top or right edge is reported at
   that edge, though the point itself is empty.
 - A ray stops at a corner that it only touches just if that very point is solid. So it can pass
   between two blocks that meet at one empty corner.
-- An outline's time follows what's in and near its window, and not the size of the level. Near
-  means in the tree's cells that it overlaps, so a window that many far edges point at is slower.
-- An outline that meets damage prints no part of itself, and nor does the rest of its batch.
+- An outline's time follows what's in the cells that its window overlaps, and not the size of the
+  level. So a window that many far edges point at is slower.
 - A branch is lopsided when its height is over 6 plus twice the bits in its count of lines. One that
   has been rebuilt, or couldn't be improved, also has to grow a quarter deeper first.
 - A curve that's under a billionth of a unit across may stay deep, and the time to carve it grows
   with the cube of its edges: 20 s for 1,000. The ground stays right.
+
+### Sharing and saving
 - People may share a level on one machine. With two accounts, each has to be able to write the files
   that the other makes, such as a crash's journal.
-- A command waits for as long as another is changing the level. Queries don't wait for each other.
-  Waiting commands may be served in any order, but a stream of queries never starves a stamp.
+- A command waits for as long as another is changing the level. Queries don't wait for each other,
+  and `copy` takes its turn at the original as a query does. Waiting commands may be served in any
+  order, but a stream of queries never starves a stamp.
 - A stamp that reaches the journal but not its pages, as on a full disk, succeeds with a warning.
 - A stamp or copy that exits 1 because a sync failed may have landed, whole.
+- A level's file never shrinks. Freed pages are used again before it grows.
+
+### Batches
 - A batch whose level is missing when it starts looks again once it has read its input.
-- A batch with a bad line does nothing. Each stamp in a batch counts as one in `info`.
+- Each stamp in a batch counts as one in `info`.
 - A batch has no closing line. So if an editor dies between two lines, the stamps that it had sent
   are saved, each of them whole.
 - A batch whose answers can't be printed exits with 1, though its stamps have been saved.
-- An `outline` on a batch's last line needs no newline, like any other query.
+
+### New levels, copies and paths
 - `new` and `copy` refuse a folder that has a file called `pages` or `journal`. No other command
   makes a level.
-- A copy has its original's journal written in, and `copy` refuses only the damage that `info`
-  finds.
-- `copy` takes its turn at the original as a query does. A copy that's killed is whole or missing.
 - A problem with the original is reported before one with the copy's folder, and no folder is made.
 - A copy's file has the permissions of a new level's, so the copy of a read-only level can be
   stamped.
-- NEW can't be reached through a symbolic link that's inside LEVEL and leads out of it.
-- `copy` may be denied when LEVEL is a link inside NEW that leads out of it.
+- In `copy LEVEL NEW`, NEW can't be reached through a symbolic link that's inside LEVEL and leads
+  out of it. The copy may also be denied when LEVEL is a symbolic link inside NEW that leads out.
 - A level's `pages` may be a symbolic link, if it never leads out of the folder, even by a `..` that
   comes back in. Its `journal` can't be one.
-- A level's file never shrinks. Freed pages are used again before it grows.
-- Damage is reported and not repaired. Only `check` verifies every page that's in use.
+
+### Damage
+- Damage isn't repaired. Only `check` verifies every page that's in use.
+- An outline that meets damage prints no part of itself, and nor does the rest of its batch.
 - Checksums have 32 bits, so about one damaged page in four billion passes for a sound one.
 - An older copy of a level is damage only if what's read doesn't fit together. If the header and
   every page that a command reads are from one earlier moment, it answers as of that moment. A lost
   journal whose pages were never written in place looks the same. So does an older journal, if the
   file's own header is damaged too and the file hasn't grown since.
 - An older header is reported as damage to the root's page, since that's where the two disagree.
-- A level from the first version of the program works as it is, and isn't converted. Its pages can
-  be told from their older versions only once a stamp has written them again, so until then rule 7
-  has a gap.
-- After a stamp, the first version of the program can't read the level.
-- A journal that an earlier version left is refused only if it's older than the pages. An earlier
-  version calls this one's journal damaged, so after a crash, stamp once before going back to it.
